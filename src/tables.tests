@@ -1,0 +1,45 @@
+fn small_tables() -> Tables {
+  Tables {
+    atom_types: [AtomType { name: "C", radius: 1.7 }],
+    lengths: [LengthRow { types: ("C", "O"), ideal: 1.231, sigma: 0.02 }],
+    angles: [AngleRow { types: ("N", "C", "O"), ideal: 123, sigma: 1.6 }],
+  }
+}
+
+test "a row is found from either end" {
+  dictionary = Dictionary.of(small_tables())
+  expect dictionary.atom_type("C").radius == 1.7
+  expect dictionary.ideal(["C", "O"]) == Ideal { value: 1.231, sigma: 0.02 }
+  expect dictionary.ideal(["O", "C"]) == Ideal { value: 1.231, sigma: 0.02 }
+  expect dictionary.ideal(["O", "C", "N"]) == Ideal { value: 123, sigma: 1.6 }
+}
+
+test "a missing row is named" {
+  dictionary = Dictionary.of(small_tables())
+  expect dictionary.atom_type("S") fails :missing_row("S")
+  expect dictionary.ideal(["C", "N"]) fails :missing_row("C-N")
+  expect dictionary.ideal(["C", "N", "O"]) fails :missing_row("C-N-O")
+}
+
+test "a row may be repeated, but not contradicted" {
+  var tables = small_tables()
+  tables.lengths.push(LengthRow { types: ("O", "C"), ideal: 1.231, sigma: 0.02 })
+  expect Dictionary.of(tables).ideal(["C", "O"]).value == 1.231
+
+  tables.lengths[1].sigma = 0.03
+  expect Dictionary.of(tables) fails :conflicting_rows("O-C")
+
+  tables.atom_types.push(AtomType { name: "C", radius: 1.7, is_donor: true })
+  expect Dictionary.of(tables) fails :conflicting_rows("C")
+}
+
+test "a row that can't be measured against is refused" {
+  row = each(
+    `{"types":["N","C","O"],"ideal":123,"sigma":0}`,
+    `{"types":["N","C","O"],"ideal":181,"sigma":1}`,
+    `{"types":["N","C"],"ideal":123,"sigma":1}`,
+  )
+  expect json.decode<Tables>(
+    `{"atom_types":[],"lengths":[],"angles":[` + row + "]}"
+  ) fails json.Error { .. }
+}
