@@ -1,0 +1,99 @@
+// Which atoms are bonded to which. From here on, an atom is known by its index in the model.
+import ./model { Identity, SerialPair }
+
+// Each case holds serial numbers.
+pub type BondingError =
+  | repeated_serial(Int)
+  | unknown_serial(Int)
+  | bond_to_itself(Int)
+  | bond_across_alternates(Int, Int)
+
+pub BondingError is Shown {
+  fn text(self) -> Text {
+    match self {
+      :repeated_serial(serial) => "two atoms have the serial number {serial}"
+      :unknown_serial(serial) => "a bond names atom {serial}, which isn't in the model"
+      :bond_to_itself(serial) => "atom {serial} is bonded to itself"
+      :bond_across_alternates(first, second) =>
+        "atoms {first} and {second} are bonded, but are in different alternate conformations"
+    }
+  }
+}
+
+// `partners[i]` has the atoms that are bonded to atom i, each once, in ascending order.
+pub type Bonding { pub readonly partners: List<List<Size>> }
+
+// Whether the model lists a bond between these two atoms.
+pub spec fn is_listed(bonds: [SerialPair], first: Identity, second: Identity) -> Bool {
+  bonds.has((first.serial, second.serial)) or bonds.has((second.serial, first.serial))
+}
+
+// A bond that's listed twice, as it often is from each end, is one bond.
+pub fn Bonding.of(atoms: [Identity], bonds: [SerialPair]) -> Bonding {
+  claim if succeeds { result.partners.size == atoms.size }
+  claim if succeeds {
+    every i in 0..atoms.size {
+      every j in 0..atoms.size {
+        result.partners[i].has(j) == is_listed(bonds, atoms[i], atoms[j])
+      }
+    }
+  }
+
+  indexes = index_by_serial(atoms)
+  var partners = List.filled(atoms.size, List<Size>())
+  for at, bond in bonds {
+    invariant partners.size == atoms.size
+    invariant every i in 0..atoms.size {
+      every j in 0..atoms.size {
+        partners[i].has(j) == is_listed(bonds[..at], atoms[i], atoms[j])
+      }
+    }
+
+    first = indexes.get(bond.0) else fail BondingError.unknown_serial(bond.0)
+    second = indexes.get(bond.1) else fail BondingError.unknown_serial(bond.1)
+    if first == second { fail BondingError.bond_to_itself(bond.0) }
+    if not atoms[first].coexists_with(atoms[second]) {
+      fail BondingError.bond_across_alternates(bond.0, bond.1)
+    }
+
+    partners[first].push(second)
+    partners[second].push(first)
+  }
+
+  Bonding { partners: partners.map(ascending) }
+}
+
+fn index_by_serial(atoms: [Identity]) -> Map<Int, Size> {
+  claim if succeeds {
+    every i, atom in atoms { result.get(atom.serial) == i }
+  }
+
+  claim if succeeds {
+    every serial, i in result { i < atoms.size and atoms[i].serial == serial }
+  }
+
+  var indexes = Map<Int, Size>()
+  for index, atom in atoms {
+    if indexes.has(atom.serial) { fail BondingError.repeated_serial(atom.serial) }
+    indexes[atom.serial] = index
+  }
+
+  indexes
+}
+
+// Sorts, and drops repeats.
+fn ascending(indexes: [Size]) -> List<Size> {
+  claim every index: Size { result.has(index) == indexes.has(index) }
+
+  var sorted = indexes.sorted()
+  sorted.dedup()
+  sorted
+}
+
+// Whether a chain of at most `steps` bonds leads from one atom to the other.
+pub fn Bonding.are_within(self, from: Size, to: Size, steps: Size) -> Bool {
+  claim if steps >= 1 and @partners[from].has(to) { result }
+
+  if steps == 0 { return false }
+  @partners[from].has(to) or @partners[from].any(next => @are_within(next, to, steps - 1))
+}

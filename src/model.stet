@@ -1,0 +1,49 @@
+// A structure model, as its depositor gives it.
+import json { Json }
+import ./geometry { Distance, Point }
+
+// The level of detail that a model was measured at, in ångströms. Smaller is finer.
+pub type Resolution = Distance where it > 0
+
+pub data Residue { chain: Text, number: Int, insertion: Text = "", name: Text }
+
+pub data Atom {
+  serial: Int,
+  residue: Residue,
+  name: Text,
+  atom_type: Text,       // names a row of the tables
+  alternate: Text = "",  // the conformation that it belongs to, or "" if it's in all of them
+  position: Point,
+}
+
+// The serial numbers of two atoms, in either order.
+pub type SerialPair = (Int, Int)
+
+pub data Model { name: Text, resolution: Resolution, atoms: List<Atom>, bonds: List<SerialPair> }
+
+pub Atom is Json { atom_type as "type" }
+pub Model is Json
+
+// What the checks know of an atom, apart from where it is.
+pub data Identity { serial: Int, residue: Residue, atom_type: Text, alternate: Text }
+
+pub fn Atom.identity(self) -> Identity {
+  Identity { serial: @serial, residue: @residue, atom_type: @atom_type, alternate: @alternate }
+}
+
+pub fn Model.identities(self) -> List<Identity> { @atoms.map(atom => atom.identity()) }
+pub fn Model.positions(self) -> List<Point> { @atoms.map(atom => atom.position) }
+
+// Atoms of different alternate conformations are never there at the same time.
+pub fn Identity.coexists_with(self, other: Identity) -> Bool {
+  @alternate == "" or other.alternate == "" or @alternate == other.alternate
+}
+
+// As in "A/ALA12", with any insertion code at the end.
+pub fn Residue.label(self) -> Text { "{@chain}/{@name}{@number}{@insertion}" }
+
+// As in "A/ALA12/CA", or "A/SER7/OG:B" in an alternate conformation.
+pub fn Atom.label(self) -> Text {
+  suffix = if @alternate == "" { "" } else { ":{@alternate}" }
+  "{@residue.label()}/{@name}{suffix}"
+}
