@@ -1,10 +1,33 @@
 // Small models that several modules' tests use.
 import ./geometry { Point }
-import ./model { Atom, Residue }
+import ./model { Atom, Model, Residue, SerialPair }
+import ./tables { AngleRow, AtomType, LengthRow, Tables }
+import ./topology { Topology }
 
 pub fn residue(number: Int) -> Residue { Residue { chain: "A", number, name: "ALA" } }
 
 // A carbon, in a residue of its own.
 pub fn carbon(serial: Int, position: Point = Point { x: 0, y: 0, z: 0 }) -> Atom {
   Atom { serial, residue: residue(serial), name: "C", atom_type: "C", position }
+}
+
+pub fn model_of(atoms: List<Atom>, bonds: List<SerialPair> = []) -> Model {
+  Model { name: "model", resolution: 2, atoms, bonds }
+}
+
+// Only carbons have bonds here. Their ideal angle is square, to keep coordinates simple.
+pub fn simple_tables() -> Tables {
+  Tables {
+    atom_types: [
+      AtomType { name: "C", radius: 1.7 },
+      AtomType { name: "N", radius: 1.55, is_donor: true },
+      AtomType { name: "O", radius: 1.5, is_acceptor: true },
+    ],
+    lengths: [LengthRow { types: ("C", "C"), ideal: 1.5, sigma: 0.02 }],
+    angles: [AngleRow { types: ("C", "C", "C"), ideal: 90, sigma: 2 }],
+  }
+}
+
+pub fn topology_of(model: Model) -> Topology {
+  Topology.of(model.identities(), model.bonds, simple_tables())
 }
