@@ -1,13 +1,15 @@
 // Small models that several modules' tests use.
-import ./geometry { Point }
+import ./geometry { Coordinate, Point }
 import ./model { Atom, Model, Residue, SerialPair }
 import ./tables { AngleRow, AtomType, LengthRow, Tables }
 import ./topology { Topology }
 
+pub fn on_x_axis(x: Coordinate) -> Point { Point { x, y: 0, z: 0 } }
+
 pub fn residue(number: Int) -> Residue { Residue { chain: "A", number, name: "ALA" } }
 
 // A carbon, in a residue of its own.
-pub fn carbon(serial: Int, position: Point = Point { x: 0, y: 0, z: 0 }) -> Atom {
+pub fn carbon(serial: Int, position: Point = on_x_axis(0)) -> Atom {
   Atom { serial, residue: residue(serial), name: "C", atom_type: "C", position }
 }
 
