@@ -63,6 +63,21 @@ pub fn distance(a: Point, b: Point) -> Distance {
   Quantity.units((doubled + 1) / 2)
 }
 
+// Points that measure at most `thousandths` apart are at most one more apart along each axis.
+pub proof fn no_axis_exceeds_distance(a: Point, b: Point, thousandths: Int) {
+  require distance(a, b).units <= thousandths
+
+  spec limit = (thousandths + 1) * 1_000_000
+  claim -limit <= a.x.units - b.x.units <= limit
+  claim -limit <= a.y.units - b.y.units <= limit
+  claim -limit <= a.z.units - b.z.units <= limit
+
+  prove squared_distance(a, b) <= thousandths * thousandths + thousandths
+  prove squared_gap(a.x, b.x) <= limit * limit
+  prove squared_gap(a.y, b.y) <= limit * limit
+  prove squared_gap(a.z, b.z) <= limit * limit
+}
+
 // The angle at `vertex`, to the nearest thousandth of a degree.
 pub fn angle(first: Point, vertex: Point, last: Point) -> Degrees {
   angle_of_triangle(
