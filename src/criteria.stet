@@ -1,6 +1,6 @@
 // An institute's release criteria. None has a default, so each is the institute's own choice.
 import json { Json }
-import ./geometry { Quantity }
+import ./geometry { Distance, Quantity }
 
 // The three kinds of fault that are looked for.
 pub type Kind = bond | angle | clash
@@ -22,6 +22,15 @@ pub type Threshold = Quantity where it > 0
 pub data Limits { flag_at: Threshold, severe_at: Threshold }
   where flag_at <= severe_at, "severe_at can't be below flag_at"
 
-pub data Criteria { limits: PerKind<Limits> }
+// Checkers stop at 3 or 4, since atoms that are further along a chain are free to keep apart.
+pub type BondCount = Int where 1 <= it <= 4
+
+// Which close contacts are to be expected.
+pub data Contacts {
+  bonded_within: BondCount,  // atoms that are joined by this many bonds or fewer can't clash
+  hydrogen_bond_allowance: Distance,  // how much closer a donor and an acceptor may come
+}
+
+pub data Criteria { limits: PerKind<Limits>, contacts: Contacts }
 
 pub Criteria is Json

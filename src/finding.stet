@@ -1,6 +1,6 @@
 // One thing that's wrong with a model.
 import ./criteria { Kind, Limits }
-import ./geometry { Distance, Quantity }
+import ./geometry { Quantity }
 
 // In standard deviations for a bond or an angle, and in ångströms of overlap for a clash.
 pub type Deviation = Quantity where it >= 0
@@ -8,9 +8,9 @@ pub type Deviation = Quantity where it >= 0
 pub data Finding {
   kind: Kind,
   atoms: List<Size>,   // indexes into the model's atoms, with an angle's vertex in the middle
-  measured: Distance,  // in ångströms, or in degrees for an angle
-  expected: Distance,  // the ideal, or for a clash the distance at which the atoms would touch
+  measured: Quantity,  // in ångströms, or in degrees for an angle
+  expected: Quantity,  // the ideal, or for a clash the distance at which the atoms would touch
   deviation: Deviation,
 }
 
-pub fn is_flagged(deviation: Deviation, limits: Limits) -> Bool { deviation >= limits.flag_at }
+pub fn is_flagged(deviation: Quantity, limits: Limits) -> Bool { deviation >= limits.flag_at }

@@ -1,4 +1,5 @@
 // Small models that several modules' tests use.
+import ./criteria { Contacts, Criteria, Limits, PerKind }
 import ./geometry { Coordinate, Point }
 import ./model { Atom, Model, Residue, SerialPair }
 import ./tables { AngleRow, AtomType, LengthRow, Tables }
@@ -32,4 +33,15 @@ pub fn simple_tables() -> Tables {
 
 pub fn topology_of(model: Model) -> Topology {
   Topology.of(model.identities(), model.bonds, simple_tables())
+}
+
+pub fn usual_criteria() -> Criteria {
+  Criteria {
+    limits: PerKind {
+      bonds: Limits { flag_at: 4, severe_at: 10 },
+      angles: Limits { flag_at: 4, severe_at: 10 },
+      clashes: Limits { flag_at: 0.4, severe_at: 1 },
+    },
+    contacts: Contacts { bonded_within: 3, hydrogen_bond_allowance: 0.6 },
+  }
 }

@@ -5,8 +5,12 @@ import ./geometry { Degrees, Distance, Quantity }
 pub type Radius = Distance where it > 0
 pub type Sigma = Quantity where it > 0
 
-// A donor and an acceptor may form a hydrogen bond, which brings them closer than their radii.
 pub data AtomType { name: Text, radius: Radius, is_donor: Bool = false, is_acceptor: Bool = false }
+
+// A hydrogen bond brings a donor and an acceptor closer than their radii.
+pub fn AtomType.can_hydrogen_bond(self, other: AtomType) -> Bool {
+  (@is_donor and other.is_acceptor) or (@is_acceptor and other.is_donor)
+}
 
 // A row holds in both directions. An angle's vertex is its second type.
 pub data LengthRow { types: (Text, Text), ideal: Distance, sigma: Sigma }

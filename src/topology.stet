@@ -14,6 +14,7 @@ pub type Topology {
   pub readonly bonds: List<Bond>,
   pub readonly angles: List<Angle>,
 }
+  claim @atom_types.size == @atoms.size and @bonding.partners.size == @atoms.size
 
 // Fails if the tables lack a row that the model needs, since that part would go unchecked.
 pub fn Topology.of(atoms: [Identity], bonds: [SerialPair], tables: Tables) -> Topology {

@@ -1,0 +1,105 @@
+// Finds the pairs of atoms that overlap.
+import ./criteria { Contacts, Criteria }
+import ./finding { Finding, is_flagged }
+import ./geometry { Point, Quantity, distance }
+import ./grid { Grid, Reach }
+import ./tables { AtomType }
+import ./topology { Topology }
+
+// The indexes of two atoms, with the lower one first.
+pub type Pair = (Size, Size)
+
+// What a clash is. Claims compare the search with this, so it mustn't share the code below.
+pub spec fn is_clash(
+  topology: Topology,
+  positions: [Point],
+  criteria: Criteria,
+  i: Size,
+  j: Size,
+) -> Bool {
+  if not (i < j < positions.size) { return false }
+  a = topology.atom_types[i]
+  b = topology.atom_types[j]
+  is_hydrogen_bond = (a.is_donor and b.is_acceptor) or (b.is_donor and a.is_acceptor)
+  allowance = if is_hydrogen_bond { criteria.contacts.hydrogen_bond_allowance.units } else { 0 }
+  overlap = a.radius.units + b.radius.units - distance(positions[i], positions[j]).units
+  overlap - allowance >= criteria.limits.clashes.flag_at.units
+    and topology.atoms[i].coexists_with(topology.atoms[j])
+    and not topology.bonding.are_within(i, j, criteria.contacts.bonded_within)
+}
+
+// One finding for each overlapping pair, in the order of their atoms.
+pub fn find_clashes(topology: Topology, positions: [Point], criteria: Criteria) -> List<Finding> {
+  require positions.size == topology.atoms.size
+  claim every found in result { found.kind == :clash }
+  claim every i: Size, j: Size {
+    result.count(found => found.atoms == [i, j])
+      == if is_clash(topology, positions, criteria, i, j) { 1 } else { 0 }
+  }
+
+  clashing_pairs(topology, positions, criteria)
+    .map(pair => describe(topology, positions, criteria.contacts, pair))
+}
+
+pub fn clashing_pairs(topology: Topology, positions: [Point], criteria: Criteria) -> List<Pair> {
+  require positions.size == topology.atoms.size
+  claim every pair: Pair {
+    result.has(pair) == is_clash(topology, positions, criteria, pair.0, pair.1)
+  }
+
+  claim result.strictly_sorted((a, b) => a < b)
+
+  grid = Grid.of(positions, longest_contact(topology.atom_types))
+  var pairs = List<Pair>()
+  for first, position in positions {
+    invariant every pair: Pair {
+      pairs.has(pair)
+        == (pair.0 < first and is_clash(topology, positions, criteria, pair.0, pair.1))
+    }
+
+    partners = grid.near(position)
+      .filter(second => first < second and do_clash(topology, positions, criteria, (first, second)))
+    pairs.append(partners.map(second => (first, second)))
+  }
+
+  pairs.sort()
+  pairs.dedup()
+  pairs
+}
+
+// No two atoms touch from further apart than this.
+fn longest_contact(atom_types: [AtomType]) -> Reach {
+  claim every atom_type in atom_types { 2 * atom_type.radius.units <= result.units }
+
+  largest = atom_types.max_by(atom_type => atom_type.radius) else return 0
+  largest.radius * 2
+}
+
+fn do_clash(topology: Topology, positions: [Point], criteria: Criteria, pair: Pair) -> Bool {
+  (first, second) = pair
+  overlap = contact_distance(topology, criteria.contacts, pair)
+    - distance(positions[first], positions[second])
+  is_flagged(overlap, criteria.limits.clashes)
+    and topology.atoms[first].coexists_with(topology.atoms[second])
+    and not topology.bonding.are_within(first, second, criteria.contacts.bonded_within)
+}
+
+// How close two atoms can come before they overlap.
+fn contact_distance(topology: Topology, contacts: Contacts, pair: Pair) -> Quantity {
+  first = topology.atom_types[pair.0]
+  second = topology.atom_types[pair.1]
+  radii = first.radius + second.radius
+  if first.can_hydrogen_bond(second) { radii - contacts.hydrogen_bond_allowance } else { radii }
+}
+
+fn describe(topology: Topology, positions: [Point], contacts: Contacts, pair: Pair) -> Finding {
+  measured = distance(positions[pair.0], positions[pair.1])
+  expected = contact_distance(topology, contacts, pair)
+  Finding {
+    kind: :clash,
+    atoms: [pair.0, pair.1],
+    measured,
+    expected,
+    deviation: expected - measured,
+  }
+}
