@@ -1,5 +1,5 @@
 // One thing that's wrong with a model.
-import ./criteria { Kind, Limits }
+import ./criteria { Kind, Limits, PerKind }
 import ./geometry { Quantity }
 
 // In standard deviations for a bond or an angle, and in ångströms of overlap for a clash.
@@ -14,3 +14,13 @@ pub data Finding {
 }
 
 pub fn is_flagged(deviation: Quantity, limits: Limits) -> Bool { deviation >= limits.flag_at }
+
+pub fn Finding.is_severe(self, limits: PerKind<Limits>) -> Bool {
+  @deviation >= limits.get(@kind).severe_at
+}
+
+// How many times over the finding reaches its threshold, in thousandths. That puts bonds, angles
+// and clashes on one scale.
+pub fn Finding.weight(self, limits: PerKind<Limits>) -> i128 {
+  1000 * i128(@deviation.units) / limits.get(@kind).flag_at.units
+}

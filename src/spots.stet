@@ -1,0 +1,95 @@
+// Groups findings into trouble spots. Two findings are in one spot if they involve the same
+// residue, or if a chain of findings links them that way.
+import graph { UnionFind }
+import ./criteria { Limits, PerKind }
+import ./finding { Finding }
+import ./model { Identity, Residue }
+
+pub data Spot {
+  residues: List<Residue>,  // in the model's order
+  findings: List<Finding>,  // the most important first
+}
+
+// Findings matter more if more of them are severe, and after that if they weigh more in all.
+pub fn importance(findings: [Finding], limits: PerKind<Limits>) -> (Int, i128) {
+  (findings.count(found => found.is_severe(limits)), findings.sum(found => found.weight(limits)))
+}
+
+fn highest_first(findings: [Finding], limits: PerKind<Limits>) -> (Int, i128) {
+  (severe_count, weight) = importance(findings, limits)
+  (-severe_count, -weight)
+}
+
+// Spots of equal importance keep the order of their first findings.
+pub fn find_spots(findings: [Finding], atoms: [Identity], limits: PerKind<Limits>) -> List<Spot> {
+  claim every found: Finding {
+    result.sum(spot => spot.findings.count_of(found)) == findings.count_of(found)
+  }
+
+  claim every spot in result { not spot.findings.is_empty() }
+  claim every i in 1..result.size {
+    importance(result[i - 1].findings, limits) >= importance(result[i].findings, limits)
+  }
+
+  groups = group_by_label(findings, link_residues(findings, atoms))
+  spots = groups.map(group => spot_of(group, atoms, limits))
+  prove every found: Finding {
+    spots.sum(spot => spot.findings.count_of(found)) == groups.sum(group => group.count_of(found))
+  }
+
+  by_importance(spots, limits)
+}
+
+fn by_importance(spots: [Spot], limits: PerKind<Limits>) -> List<Spot> {
+  claim is_permutation(result, spots)
+  claim every i in 1..result.size {
+    importance(result[i - 1].findings, limits) >= importance(result[i].findings, limits)
+  }
+
+  spots.sorted_by(spot => highest_first(spot.findings, limits))
+}
+
+fn group_by_label(findings: [Finding], labels: [Size]) -> List<List<Finding>> {
+  claim every found: Finding {
+    result.sum(group => group.count_of(found)) == findings.count_of(found)
+  }
+
+  claim every group in result { not group.is_empty() }
+
+  var groups = Map<Size, List<Finding>>()
+  for at, found in findings {
+    invariant every other: Finding {
+      groups.values().sum(group => group.count_of(other)) == findings[..at].count_of(other)
+    }
+
+    invariant every _, group in groups { not group.is_empty() }
+
+    groups.get_or_insert(labels[found.atoms[0]], []).push(found)
+  }
+
+  groups.values()
+}
+
+// Returns a label for each atom. Among the findings' atoms, those of one spot share a label.
+fn link_residues(findings: [Finding], atoms: [Identity]) -> List<Size> {
+  var regions = UnionFind.new(), first_seen = Map<Residue, Size>()
+  for found in findings {
+    for atom in found.atoms {
+      _ = regions.union(atom, found.atoms[0])
+      _ = regions.union(atom, first_seen.get_or_insert(atoms[atom].residue, atom))
+    }
+  }
+
+  regions.labels(atoms.size)
+}
+
+fn spot_of(findings: [Finding], atoms: [Identity], limits: PerKind<Limits>) -> Spot {
+  claim result.findings.size == findings.size
+  claim every found: Finding { result.findings.count_of(found) == findings.count_of(found) }
+
+  involved = findings.flat_map(found => found.atoms).sorted()
+  Spot {
+    residues: Set.of(involved.map(atom => atoms[atom].residue)).keys(),
+    findings: findings.sorted_by(found => highest_first([found], limits)),
+  }
+}
