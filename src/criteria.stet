@@ -15,6 +15,12 @@ pub fn PerKind.get(self, kind: Kind) -> read T {
   }
 }
 
+pub type Hundredths = Decimal(2)
+
+// Findings per 1,000 bonds, per 1,000 angles or, for clashes, per 1,000 atoms. Lower is better.
+pub type Score = Hundredths where it >= 0
+
+pub type Percentile = Int where 0 <= it <= 100
 pub type Threshold = Quantity where it > 0
 
 // The thresholds are in standard deviations for bonds and angles, and in ångströms of overlap for
@@ -31,6 +37,11 @@ pub data Contacts {
   hydrogen_bond_allowance: Distance,  // how much closer a donor and an acceptor may come
 }
 
-pub data Criteria { limits: PerKind<Limits>, contacts: Contacts }
+pub data Comparison {
+  resolution_window: Distance,  // how far a comparable model's resolution may be from this one's
+  min_peers: Size,              // the fewest comparable models that make a ranking
+}
+
+pub data Criteria { limits: PerKind<Limits>, contacts: Contacts, comparison: Comparison }
 
 pub Criteria is Json

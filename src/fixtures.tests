@@ -1,7 +1,8 @@
 // Small models that several modules' tests use.
-import ./criteria { Contacts, Criteria, Limits, PerKind }
+import ./criteria { Comparison, Contacts, Criteria, Limits, PerKind, Score }
 import ./geometry { Coordinate, Point }
-import ./model { Atom, Model, Residue, SerialPair }
+import ./model { Atom, Model, Residue, Resolution, SerialPair }
+import ./ranking { Peer }
 import ./tables { AngleRow, AtomType, LengthRow, Tables }
 import ./topology { Topology }
 
@@ -43,5 +44,14 @@ pub fn usual_criteria() -> Criteria {
       clashes: Limits { flag_at: 0.4, severe_at: 1 },
     },
     contacts: Contacts { bonded_within: 3, hydrogen_bond_allowance: 0.6 },
+    comparison: Comparison { resolution_window: 0.25, min_peers: 3 },
   }
+}
+
+pub fn all_scores(score: Score) -> PerKind<Score> {
+  PerKind { bonds: score, angles: score, clashes: score }
+}
+
+pub fn peer(name: Str, resolution: Resolution, score: Score) -> Peer {
+  Peer { name, resolution, scores: all_scores(score) }
 }

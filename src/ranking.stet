@@ -1,0 +1,107 @@
+// Scores a model, and ranks it among earlier models of a similar resolution.
+import json { Json }
+import ./criteria { Comparison, Hundredths, Kind, PerKind, Percentile, Score }
+import ./model { Resolution }
+
+pub data Peer { name: Text, resolution: Resolution, scores: PerKind<Score> }
+
+pub Peer is Json
+
+// Ties go to the model, so one with no findings is always first.
+pub data Rank {
+  place: Size,             // 1 more than the number of comparable models that score better
+  percentile: Percentile,  // the share of them that score no better, rounded down
+}
+
+// `ranks` is none if too few models are comparable.
+pub data Ranking { comparable_count: Size, ranks: PerKind<Rank>? }
+
+pub data RepeatedPeer { name: Text }
+
+pub RepeatedPeer is Shown {
+  fn text(self) -> Text { "two peers are named {@name}" }
+}
+
+// This rounds up, so any finding shows in the score, and rounding never brings it under a limit.
+pub fn score(finding_count: Size, checked_count: Size) -> Score {
+  require checked_count > 0 or finding_count == 0
+  claim (result == 0) == (finding_count == 0)
+  claim result.units * checked_count >= 100_000 * finding_count
+
+  if finding_count == 0 { return 0 }
+  Hundredths.units((100_000 * finding_count).ceil_div(checked_count))
+}
+
+// How many peers are within the window, leaving out an earlier entry for the model itself.
+pub spec fn count_comparable(
+  peers: [Peer],
+  name: Str,
+  resolution: Resolution,
+  comparison: Comparison,
+) -> Int {
+  window = comparison.resolution_window.units
+  peers.count(
+    peer => peer.name != name and -window <= peer.resolution.units - resolution.units <= window
+  )
+}
+
+// A name that's listed twice is refused, or one earlier model could make up the minimum by itself.
+pub fn rank_model(
+  name: Str,
+  resolution: Resolution,
+  scores: PerKind<Score>,
+  peers: [Peer],
+  comparison: Comparison,
+) -> Ranking {
+  spec count = count_comparable(peers, name, resolution, comparison)
+  claim if succeeds { result.comparable_count == count }
+  claim if succeeds {
+    (result.ranks is none) == (count < comparison.min_peers or count == 0)
+  }
+
+  claim fails == any i in 0..peers.size {
+    any j in 0..i { peers[i].name == peers[j].name }
+  }
+
+  refuse_repeats(peers)
+  comparable = peers.filter(
+    peer => peer.name != name
+      and (peer.resolution - resolution).abs() <= comparison.resolution_window
+  )
+  if comparable.size < comparison.min_peers or comparable.is_empty() {
+    return Ranking { comparable_count: comparable.size, ranks: none }
+  }
+
+  Ranking {
+    comparable_count: comparable.size,
+    ranks: PerKind {
+      bonds: rank(scores.bonds, :bond, comparable),
+      angles: rank(scores.angles, :angle, comparable),
+      clashes: rank(scores.clashes, :clash, comparable),
+    },
+  }
+}
+
+fn refuse_repeats(peers: [Peer]) {
+  claim fails == any i in 0..peers.size {
+    any j in 0..i { peers[i].name == peers[j].name }
+  }
+
+  var names = Set<Text>()
+  for at, peer in peers {
+    invariant every name: Text {
+      names.has(name) == any j in 0..at { peers[j].name == name }
+    }
+
+    if names.has(peer.name) { fail RepeatedPeer { name: peer.name } }
+    names.add(peer.name)
+  }
+}
+
+fn rank(score: Score, kind: Kind, peers: [Peer]) -> Rank {
+  require not peers.is_empty()
+  claim if score == 0 { result == Rank { place: 1, percentile: 100 } }
+
+  better = peers.count(peer => peer.scores.get(kind) < score)
+  Rank { place: better + 1, percentile: 100 * (peers.size - better) / peers.size }
+}
