@@ -25,8 +25,12 @@ pub type Threshold = Quantity where it > 0
 
 // The thresholds are in standard deviations for bonds and angles, and in ångströms of overlap for
 // clashes. A deviation that equals a threshold has reached it.
-pub data Limits { flag_at: Threshold, severe_at: Threshold }
-  where flag_at <= severe_at, "severe_at can't be below flag_at"
+pub data Limits {
+  flag_at: Threshold,
+  severe_at: Threshold,
+  max_score: Score,
+  min_percentile: Percentile,
+} where flag_at <= severe_at, "severe_at can't be below flag_at"
 
 // Checkers stop at 3 or 4, since atoms that are further along a chain are free to keep apart.
 pub type BondCount = Int where 1 <= it <= 4

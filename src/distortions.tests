@@ -1,7 +1,7 @@
 import ./fixtures { on_x_axis }
 import ./geometry { Coordinate }
 
-const limits = Limits { flag_at: 4, severe_at: 10 }
+const limits = Limits { flag_at: 4, severe_at: 10, max_score: 100, min_percentile: 10 }
 
 fn check_bond(length: Coordinate) -> List<Finding> {
   bond = Bond { first: 0, second: 1, ideal: Ideal { value: 1.5, sigma: 0.02 } }

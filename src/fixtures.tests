@@ -39,9 +39,9 @@ pub fn topology_of(model: Model) -> Topology {
 pub fn usual_criteria() -> Criteria {
   Criteria {
     limits: PerKind {
-      bonds: Limits { flag_at: 4, severe_at: 10 },
-      angles: Limits { flag_at: 4, severe_at: 10 },
-      clashes: Limits { flag_at: 0.4, severe_at: 1 },
+      bonds: Limits { flag_at: 4, severe_at: 10, max_score: 100, min_percentile: 10 },
+      angles: Limits { flag_at: 4, severe_at: 10, max_score: 100, min_percentile: 10 },
+      clashes: Limits { flag_at: 0.4, severe_at: 1, max_score: 100, min_percentile: 10 },
     },
     contacts: Contacts { bonded_within: 3, hydrogen_bond_allowance: 0.6 },
     comparison: Comparison { resolution_window: 0.25, min_peers: 3 },

@@ -19,7 +19,9 @@ pub data Atom {
 // The serial numbers of two atoms, in either order.
 pub type SerialPair = (Int, Int)
 
+// With no atoms there would be nothing to find fault with, and an empty file would be released.
 pub data Model { name: Text, resolution: Resolution, atoms: List<Atom>, bonds: List<SerialPair> }
+  where not atoms.is_empty(), "a model needs at least one atom"
 
 pub Atom is Json { atom_type as "type" }
 pub Model is Json
