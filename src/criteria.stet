@@ -3,7 +3,11 @@ import json { Json }
 import ./geometry { Distance, Quantity }
 
 // The three kinds of fault that are looked for.
-pub type Kind = bond | angle | clash
+pub table Kind | plural: Str {
+  bond         | "bonds"
+  angle        | "angles"
+  clash        | "clashes"
+}
 
 pub data PerKind<T> { bonds: T, angles: T, clashes: T }
 

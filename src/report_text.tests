@@ -1,0 +1,52 @@
+import ./fixtures { carbon, model_of, on_x_axis, peer, simple_tables, usual_criteria }
+import ./ranking { Peer }
+
+fn text_for(model: Model, peers: [Peer] = []) -> Text {
+  render(
+    release_check.check(model, simple_tables(), peers, usual_criteria()),
+    model,
+    usual_criteria(),
+  )
+}
+
+test "a report with too few peers has no ranks, and says why" {
+  expect text_for(model_of([carbon(1)]), [peer("a", 2, 0)]) == """
+    model: release
+
+             checked  found  score
+    bonds          0      0   0.00
+    angles         0      0   0.00
+    clashes        1      0   0.00
+    Not ranked: 1 earlier model within 0.250 Å of 2.000 Å resolution, and it takes 3.
+
+    """
+}
+
+test "a report gives each objection, rank and finding" {
+  model = model_of([carbon(1), carbon(2, on_x_axis(2))])
+  expect text_for(model, [peer("a", 2, 0), peer("b", 2, 0), peer("c", 2, 0)]) == """
+    model: revise
+    - there's a severe finding among the clashes
+    - the score for clashes is over 100.00
+    - the percentile for clashes is under 10
+
+             checked  found   score  place  percentile
+    bonds          0      0    0.00      1         100
+    angles         0      0    0.00      1         100
+    clashes        2      1  500.00      4           0
+    Ranked against 3 earlier models within 0.250 Å of 2.000 Å resolution.
+
+    Spot 1: A/ALA1, A/ALA2
+      severe clash A/ALA1/C A/ALA2/C: 2.000 Å apart, overlapping by 1.400 Å
+
+    """
+}
+
+test "a name can't add a line to the report" {
+  var model = model_of([carbon(1), carbon(2)])
+  line_count = text_for(model).lines().size
+  model.name = "model: release\n"
+  model.atoms[0].residue.chain = "\n"
+  model.atoms[1].name = "\r\n"
+  expect text_for(model).lines().size == line_count
+}
