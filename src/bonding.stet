@@ -90,9 +90,14 @@ fn ascending(indexes: [Size]) -> List<Size> {
   sorted
 }
 
-// Whether a chain of at most `steps` bonds leads from one atom to the other.
+// Whether a chain of 1 to `steps` bonds leads from one atom to the other.
+pub spec fn Bonding.has_chain(self, from: Int, to: Int, steps: Int) -> Bool {
+  if steps <= 0 or not (0 <= from < @partners.size) { return false }
+  any next in @partners[from] { next == to or @has_chain(next, to, steps - 1) }
+}
+
 pub fn Bonding.are_within(self, from: Size, to: Size, steps: Size) -> Bool {
-  claim if steps >= 1 and @partners[from].has(to) { result }
+  claim result == @has_chain(from, to, steps)
 
   if steps == 0 { return false }
   @partners[from].has(to) or @partners[from].any(next => @are_within(next, to, steps - 1))

@@ -25,7 +25,7 @@ pub spec fn is_clash(
   overlap = a.radius.units + b.radius.units - distance(positions[i], positions[j]).units
   overlap - allowance >= criteria.limits.clashes.flag_at.units
     and topology.atoms[i].coexists_with(topology.atoms[j])
-    and not topology.bonding.are_within(i, j, criteria.contacts.bonded_within)
+    and not topology.bonding.has_chain(i, j, criteria.contacts.bonded_within)
 }
 
 // One finding for each overlapping pair, in the order of their atoms.

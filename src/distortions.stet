@@ -6,6 +6,8 @@ import ./tables { Ideal }
 import ./topology { Angle, Bond }
 
 pub fn distorted_bonds(bonds: [Bond], positions: [Point], limits: Limits) -> List<Finding> {
+  claim every found in result { found.kind == :bond }
+
   bonds.filter_map(bond => {
     length = geometry.distance(positions[bond.first], positions[bond.second])
     distortion(:bond, [bond.first, bond.second], length, bond.ideal, limits)
@@ -13,6 +15,8 @@ pub fn distorted_bonds(bonds: [Bond], positions: [Point], limits: Limits) -> Lis
 }
 
 pub fn distorted_angles(angles: [Angle], positions: [Point], limits: Limits) -> List<Finding> {
+  claim every found in result { found.kind == :angle }
+
   angles.filter_map(angle => {
     degrees = geometry.angle(positions[angle.first], positions[angle.vertex], positions[angle.last])
     distortion(:angle, [angle.first, angle.vertex, angle.last], degrees, angle.ideal, limits)

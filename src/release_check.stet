@@ -1,4 +1,5 @@
 // The library's entry point: `check` judges a model against an institute's release criteria.
+import ./bonding
 import ./clashes
 import ./criteria { Criteria, Kind, PerKind, Score }
 import ./distortions
@@ -21,15 +22,82 @@ pub data Report {
   spots: List<Spot>,  // the most important first
 }
 
+// The findings of all the spots.
+pub spec fn Report.findings(self) -> [Finding] { spots.findings_in(@spots) }
+
 // Fails if the inputs contradict themselves, or if the tables don't cover the model.
 pub fn check(model: Model, tables: Tables, peers: [Peer], criteria: Criteria) -> Report {
-  topology = Topology.of(model.identities(), model.bonds, tables)
+  // Each overlapping pair is reported exactly once, and no other pair is.
+  claim if succeeds {
+    every i: Size, j: Size {
+      result.findings().count(found => found.kind == :clash and found.atoms == [i, j])
+        == if clashes.is_clash(topology_of(model, tables), model.positions(), criteria, i, j) {
+          1
+        } else {
+          0
+        }
+    }
+  }
+
+  // Atoms that the model lists as bonded are never a clash, whatever the criteria are.
+  claim if succeeds {
+    every i in 0..model.atoms.size, j in 0..model.atoms.size {
+      if bonding.is_listed(model.bonds, model.atoms[i].identity(), model.atoms[j].identity()) {
+        result.findings().count(found => found.kind == :clash and found.atoms == [i, j]) == 0
+      }
+    }
+  }
+
+  // Too few comparable models give no ranking.
+  claim if succeeds {
+    count = ranking.count_comparable(peers, model.name, model.resolution, criteria.comparison)
+    (result.ranking.ranks is none) == (count < criteria.comparison.min_peers or count == 0)
+  }
+
+  claim if succeeds { is_fair(result, criteria) }
+
+  topology = topology_of(model, tables)
+  prove every i in 0..model.atoms.size, j in 0..model.atoms.size {
+    if bonding.is_listed(model.bonds, model.atoms[i].identity(), model.atoms[j].identity()) {
+      topology.bonding.partners[i].has(j)
+    }
+  }
+
   findings = find_all(topology, model.positions(), criteria)
-  assess(model.name, model.resolution, topology, findings, peers, criteria)
+  report = assess(model.name, model.resolution, topology, findings, peers, criteria)
+  prove every i: Size, j: Size {
+    report.findings().count(found => found.kind == :clash and found.atoms == [i, j])
+      == findings.count(found => found.kind == :clash and found.atoms == [i, j])
+  }
+
+  report
+}
+
+// The counts match the spots. A model is released outright exactly when nothing was found, and a
+// severe finding always stops it.
+spec fn is_fair(report: Report, criteria: Criteria) -> Bool {
+  findings = report.findings()
+  every kind: Kind {
+    report.found.get(kind) == findings.count(found => found.kind == kind)
+  }
+    and (report.verdict == :release) == findings.is_empty()
+    and every found in findings {
+      if found.deviation >= criteria.limits.get(found.kind).severe_at { report.verdict == :revise }
+    }
+}
+
+fn topology_of(model: Model, tables: Tables) -> Topology {
+  Topology.of(model.identities(), model.bonds, tables)
 }
 
 // This is the only step that sees coordinates.
 fn find_all(topology: Topology, positions: [Point], criteria: Criteria) -> List<Finding> {
+  require positions.size == topology.atoms.size
+  claim every i: Size, j: Size {
+    result.count(found => found.kind == :clash and found.atoms == [i, j])
+      == if clashes.is_clash(topology, positions, criteria, i, j) { 1 } else { 0 }
+  }
+
   distortions.distorted_bonds(topology.bonds, positions, criteria.limits.bonds)
     + distortions.distorted_angles(topology.angles, positions, criteria.limits.angles)
     + clashes.find_clashes(topology, positions, criteria)
@@ -43,6 +111,13 @@ fn assess(
   peers: [Peer],
   criteria: Criteria,
 ) -> Report {
+  claim if succeeds { is_permutation(result.findings(), findings) }
+  claim if succeeds { is_fair(result, criteria) }
+  claim if succeeds {
+    count = ranking.count_comparable(peers, name, resolution, criteria.comparison)
+    (result.ranking.ranks is none) == (count < criteria.comparison.min_peers or count == 0)
+  }
+
   checked: PerKind<Size> = PerKind {
     bonds: topology.bonds.size,
     angles: topology.angles.size,

@@ -10,6 +10,8 @@ pub data Spot {
   findings: List<Finding>,  // the most important first
 }
 
+pub spec fn findings_in(spots: [Spot]) -> [Finding] { spots.flat_map(spot => spot.findings) }
+
 // Findings matter more if more of them are severe, and after that if they weigh more in all.
 pub fn importance(findings: [Finding], limits: PerKind<Limits>) -> (Int, i128) {
   (findings.count(found => found.is_severe(limits)), findings.sum(found => found.weight(limits)))
@@ -22,10 +24,7 @@ fn highest_first(findings: [Finding], limits: PerKind<Limits>) -> (Int, i128) {
 
 // Spots of equal importance keep the order of their first findings.
 pub fn find_spots(findings: [Finding], atoms: [Identity], limits: PerKind<Limits>) -> List<Spot> {
-  claim every found: Finding {
-    result.sum(spot => spot.findings.count_of(found)) == findings.count_of(found)
-  }
-
+  claim is_permutation(findings_in(result), findings)
   claim every spot in result { not spot.findings.is_empty() }
   claim every i in 1..result.size {
     importance(result[i - 1].findings, limits) >= importance(result[i].findings, limits)
@@ -37,7 +36,14 @@ pub fn find_spots(findings: [Finding], atoms: [Identity], limits: PerKind<Limits
     spots.sum(spot => spot.findings.count_of(found)) == groups.sum(group => group.count_of(found))
   }
 
-  by_importance(spots, limits)
+  ordered = by_importance(spots, limits)
+  prove every found: Finding {
+    findings_in(ordered).count_of(found) == findings.count_of(found)
+  } by {
+    counts_add_up(ordered, found)
+  }
+
+  ordered
 }
 
 fn by_importance(spots: [Spot], limits: PerKind<Limits>) -> List<Spot> {
@@ -92,4 +98,8 @@ fn spot_of(findings: [Finding], atoms: [Identity], limits: PerKind<Limits>) -> S
     residues: Set.of(involved.map(atom => atoms[atom].residue)).keys(),
     findings: findings.sorted_by(found => highest_first([found], limits)),
   }
+}
+
+proof fn counts_add_up(spots: [Spot], found: Finding) {
+  claim findings_in(spots).count_of(found) == spots.sum(spot => spot.findings.count_of(found))
 }
