@@ -22,6 +22,9 @@ pub BondingError is Shown {
 
 // `partners[i]` has the atoms that are bonded to atom i, each once, in ascending order.
 pub type Bonding { pub readonly partners: List<List<Size>> }
+  claim every list in @partners {
+    every atom in list { atom < @partners.size }
+  }
 
 // Whether the model lists a bond between these two atoms.
 pub spec fn is_listed(bonds: [SerialPair], first: Identity, second: Identity) -> Bool {

@@ -1,26 +1,44 @@
 // Finds the bonds and angles that are too far from their ideals.
 import ./criteria { Kind, Limits }
 import ./finding { Deviation, Finding, is_flagged }
-import ./geometry { Distance, Point, Quantity }
+import ./geometry { Distance, Point, Quantity, Triangle }
 import ./tables { Ideal }
 import ./topology { Angle, Bond }
 
 pub fn distorted_bonds(bonds: [Bond], positions: [Point], limits: Limits) -> List<Finding> {
   claim every found in result { found.kind == :bond }
 
-  bonds.filter_map(bond => {
-    length = geometry.distance(positions[bond.first], positions[bond.second])
-    distortion(:bond, [bond.first, bond.second], length, bond.ideal, limits)
-  })
+  bonds.filter_map(bond => check_bond(bond, positions, limits))
 }
 
 pub fn distorted_angles(angles: [Angle], positions: [Point], limits: Limits) -> List<Finding> {
   claim every found in result { found.kind == :angle }
 
-  angles.filter_map(angle => {
-    degrees = geometry.angle(positions[angle.first], positions[angle.vertex], positions[angle.last])
-    distortion(:angle, [angle.first, angle.vertex, angle.last], degrees, angle.ideal, limits)
+  with_triangles(angles, positions).filter_map(((angle, triangle)) => {
+    distortion(
+      :angle,
+      [angle.first, angle.vertex, angle.last],
+      triangle.angle(),
+      angle.ideal,
+      limits,
+    )
   })
+}
+
+pub fn check_bond(bond: Bond, positions: [Point], limits: Limits) -> Finding? {
+  length = geometry.distance(positions[bond.first], positions[bond.second])
+  distortion(:bond, [bond.first, bond.second], length, bond.ideal, limits)
+}
+
+// This is a pass of its own, so that the floats in `Triangle.angle` stay out of the proof that
+// moving a model changes nothing.
+pub fn with_triangles(angles: [Angle], positions: [Point]) -> List<(Angle, Triangle)> {
+  angles.map(
+    angle => (
+      angle,
+      geometry.triangle(positions[angle.first], positions[angle.vertex], positions[angle.last]),
+    )
+  )
 }
 
 fn distortion(

@@ -78,28 +78,26 @@ pub proof fn no_axis_exceeds_distance(a: Point, b: Point, thousandths: Int) {
   prove squared_gap(a.z, b.z) <= limit * limit
 }
 
-// The angle at `vertex`, to the nearest thousandth of a degree.
-pub fn angle(first: Point, vertex: Point, last: Point) -> Degrees {
-  angle_of_triangle(
-    squared_distance(first, vertex),
-    squared_distance(vertex, last),
+// The squares of a triangle's sides. The two arms meet at its vertex.
+pub data Triangle { arm: SquaredDistance, other_arm: SquaredDistance, opposite: SquaredDistance }
+
+pub fn triangle(first: Point, vertex: Point, last: Point) -> Triangle {
+  Triangle {
+    arm: squared_distance(first, vertex),
+    other_arm: squared_distance(vertex, last),
     opposite: squared_distance(first, last),
-  )
+  }
 }
 
-// The law of cosines, given the squares of the sides. An arm with no length has no direction, so
-// its angle counts as fully collapsed.
-fn angle_of_triangle(
-  arm: SquaredDistance,
-  other_arm: SquaredDistance,
-  opposite: SquaredDistance,
-) -> Degrees {
-  if arm == 0 or other_arm == 0 { return 0 }
+// The angle at the vertex by the law of cosines, to the nearest thousandth of a degree. An arm with
+// no length has no direction, so its angle counts as fully collapsed.
+pub fn Triangle.angle(self) -> Degrees {
+  if @arm == 0 or @other_arm == 0 { return 0 }
 
   // Both are scaled by twice the product of the arms' lengths. Rounded sides can leave a straight
   // line with a square that's just below 0.
-  cosine = i128(arm + other_arm - opposite)
-  sine_squared = max(4 * i128(arm) * other_arm - cosine * cosine, 0)
+  cosine = i128(@arm + @other_arm - @opposite)
+  sine_squared = max(4 * i128(@arm) * @other_arm - cosine * cosine, 0)
   degrees = F64(sine_squared).sqrt().atan2(F64(cosine)).to_degrees()
   Quantity.from_float(degrees, :half_even) else panic("an angle is a finite number")
 }

@@ -1,5 +1,9 @@
 const origin = Point { x: 0, y: 0, z: 0 }
 
+fn angle(first: Point, vertex: Point, last: Point) -> Degrees {
+  triangle(first, vertex, last).angle()
+}
+
 expect distance(origin, Point { x: 3, y: -4, z: 12 }) == 13
 expect distance(origin, Point { x: 1, y: 1, z: 0 }) == 1.414
 expect distance(origin, Point { x: 1, y: 2, z: 1.001 }) == 2.450

@@ -1,15 +1,17 @@
 // The library's entry point: `check` judges a model against an institute's release criteria.
+part moving
+
 import ./bonding
 import ./clashes
-import ./criteria { Criteria, Kind, PerKind, Score }
-import ./distortions
+import ./criteria { Criteria, Kind, Limits, PerKind, Score }
+import ./distortions { check_bond, with_triangles }
 import ./finding { Finding }
 import ./geometry { Point }
 import ./model { Model, Resolution }
 import ./ranking { Peer, Ranking }
 import ./spots { Spot }
 import ./tables { Tables }
-import ./topology { Topology }
+import ./topology { Angle, Bond, Topology }
 import ./verdict { Objection, Verdict }
 
 pub data Report {

@@ -1,4 +1,5 @@
 import ./fixtures { carbon, model_of, on_x_axis, peer, simple_tables, usual_criteria }
+import ./generated { random_inputs }
 import ./geometry { Coordinate }
 
 // Ten separate bonds. All are ideal but the first, which has this length.
@@ -55,4 +56,41 @@ test "a rank may be as low as the minimum" {
   criteria.limits.bonds.min_percentile = 25
   peers = flawless_peers() + [peer("worse", 2, 500)]
   expect outcome(ten_bonds(1.6), peers, criteria) == (:release_with_explanations, [])
+}
+
+test "the random models get every verdict, ranked and unranked" {
+  var outcomes = Set<(Verdict, Bool)>()
+  for seed in 0..200 {
+    inputs = random_inputs(u64(seed))
+    report = check(inputs.model, inputs.tables, inputs.peers, inputs.criteria)
+    outcomes.add((report.verdict, report.ranking.ranks is none))
+  }
+
+  expect outcomes.size == 6
+}
+
+fn turn(a: F64, b: F64, radians: F64) -> (F64, F64) {
+  (a * radians.cos() - b * radians.sin(), a * radians.sin() + b * radians.cos())
+}
+
+// Turns a point about each axis in turn, and then shifts it by up to 90,000 Å along each.
+fn move_point(point: Point, turns: [u16; 3], shift: [i16; 3]) -> Point {
+  (x1, y1) = turn(F64(point.x), F64(point.y), F64(turns[0]))
+  (y2, z1) = turn(y1, F64(point.z), F64(turns[1]))
+  (z2, x2) = turn(z1, x1, F64(turns[2]))
+  offset = shift.map(steps => F64(steps) * 2.718281828459045)
+  Point.from_floats(x2 + offset[0], y2 + offset[1], z2 + offset[2]) else panic("it's in range")
+}
+
+test "a model that's turned and shifted gets the same report" (
+  seed: u64,
+  turns: [u16; 3],
+  shift: [i16; 3],
+) {
+  inputs = random_inputs(seed)
+  var moved = copy inputs.model
+  for edit atom in moved.atoms { atom.position = move_point(atom.position, turns, shift) }
+
+  expect check(moved, inputs.tables, inputs.peers, inputs.criteria)
+    == check(inputs.model, inputs.tables, inputs.peers, inputs.criteria)
 }

@@ -15,6 +15,10 @@ pub type Topology {
   pub readonly angles: List<Angle>,
 }
   claim @atom_types.size == @atoms.size and @bonding.partners.size == @atoms.size
+  claim every bond in @bonds { max(bond.first, bond.second) < @atoms.size }
+  claim every angle in @angles {
+    max(angle.first, max(angle.vertex, angle.last)) < @atoms.size
+  }
 
 // Fails if the tables lack a row that the model needs, since that part would go unchecked.
 pub fn Topology.of(atoms: [Identity], bonds: [SerialPair], tables: Tables) -> Topology {

@@ -1,0 +1,91 @@
+// Random inputs that come close to the thresholds, so that every verdict turns up.
+import random { Rng }
+import ./criteria { Criteria, Hundredths, PerKind, Score }
+import ./fixtures { carbon, model_of, residue, simple_tables, usual_criteria }
+import ./geometry { FineLength, Point, Quantity }
+import ./model { Atom, Model }
+import ./ranking { Peer }
+import ./tables { AngleRow, LengthRow, Tables }
+
+pub data Inputs { model: Model, tables: Tables, peers: List<Peer>, criteria: Criteria }
+
+const type_names: List<Text> = ["C", "N", "O"]
+
+pub fn random_inputs(seed: u64) -> Inputs {
+  var rng = random.new(seed), criteria = usual_criteria()
+  criteria.contacts.bonded_within = 1 + rng.below(4)
+  criteria.comparison.min_peers = rng.below(5)
+  criteria.limits.bonds.max_score = random_score(edit rng) * 2
+  criteria.limits.angles.max_score = random_score(edit rng) * 2
+  criteria.limits.clashes.max_score = random_score(edit rng) * 2
+  criteria.limits.clashes.min_percentile = 25 * rng.below(3)
+  peers = List.filled_by(rng.below(8), index => random_peer(edit rng, index))
+  Inputs { model: random_model(edit rng), tables: full_tables(), peers, criteria }
+}
+
+fn random_score(edit rng: Rng) -> Score { Hundredths(125 * rng.below(5)) }
+
+fn random_peer(edit rng: Rng, index: Int) -> Peer {
+  Peer {
+    name: if index == 3 { "model" } else { "peer {index}" },
+    resolution: Quantity.units(1625 + 125 * rng.below(7)),
+    scores: PerKind {
+      bonds: random_score(edit rng),
+      angles: random_score(edit rng),
+      clashes: random_score(edit rng),
+    },
+  }
+}
+
+// Each type has its own sigmas, so a wrong row would show.
+fn full_tables() -> Tables {
+  var tables = Tables { ..simple_tables(), lengths: [], angles: [] }
+  for i, first in type_names {
+    for j, last in type_names {
+      tables.lengths.push(LengthRow {
+        types: (first, last),
+        ideal: 1.5,
+        sigma: Quantity.units(20 + 5 * (i + j)),
+      })
+
+      for k, vertex in type_names {
+        sigma = Quantity(2 + i + j + 2 * k)
+        tables.angles.push(AngleRow { types: (first, vertex, last), ideal: 90, sigma })
+      }
+    }
+  }
+
+  tables
+}
+
+// A walk with square corners, whose steps are mostly bonds of about the ideal length.
+fn random_model(edit rng: Rng) -> Model {
+  var model = model_of([carbon(0)]), at = [0, 0, 0]
+  for serial in 1..1 + rng.below(if rng.below(4) == 0 { 40 } else { 8 }) {
+    is_bonded = rng.below(4) > 0
+    step = if is_bonded { 1500 } else { 2000 + 250 * rng.below(12) }
+    at[serial % 3] += if rng.below(2) == 0 { step } else { -step }
+    if rng.below(5) == 0 { at[rng.below(3)] += 20 * rng.below(25) - 240 }
+
+    (x, y, z) = (thousandths(at[0]), thousandths(at[1]), thousandths(at[2]))
+    model.atoms.push(Atom {
+      ..carbon(serial, Point { x, y, z }),
+      residue: residue(serial / 2),
+      atom_type: type_names[rng.below(3)],
+      alternate: ["", "", "", "", "A", "B"][rng.below(6)],
+    })
+
+    if is_bonded { add_bond(edit model, serial - 1, serial) }
+    if rng.below(15) == 0 { add_bond(edit model, serial, rng.below(serial)) }
+  }
+
+  rng.shuffle(edit model.atoms)
+  model
+}
+
+fn thousandths(count: Int) -> FineLength { FineLength.units(count * 1_000_000) }
+
+fn add_bond(edit model: Model, first: Int, second: Int) {
+  alternates = model.atoms[first].alternate + model.atoms[second].alternate
+  if alternates != "AB" and alternates != "BA" { model.bonds.push((first, second)) }
+}
