@@ -94,3 +94,22 @@ test "a model that's turned and shifted gets the same report" (
   expect check(moved, inputs.tables, inputs.peers, inputs.criteria)
     == check(inputs.model, inputs.tables, inputs.peers, inputs.criteria)
 }
+
+test "any values that the types allow get a report" (
+  positions: [Point; 5],
+  radius: tables.Radius,
+  length: tables.LengthRow,
+  angle: tables.AngleRow,
+  criteria: Criteria,
+  other: Peer,
+) {
+  model = model_of(List.filled_by(5, index => carbon(index, positions[index])), [(0, 1), (1, 2)])
+  extreme = Tables {
+    atom_types: [tables.AtomType { name: "C", radius }],
+    lengths: [tables.LengthRow { ..length, types: ("C", "C") }],
+    angles: [tables.AngleRow { ..angle, types: ("C", "C", "C") }],
+  }
+
+  expect check(model, extreme, [other], criteria).checked
+    == PerKind { bonds: 2, angles: 1, clashes: 5 }
+}

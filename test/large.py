@@ -1,0 +1,55 @@
+#!/usr/bin/env python3
+"""Checks a model the size of a ribosome, made of copies of the damaged sample helix.
+
+Each copy is turned and shifted in its own way, and has to give the sample's three findings.
+To try another size, pass the number of copies.
+"""
+import json
+import math
+import os
+import subprocess
+import sys
+from pathlib import Path
+
+SAMPLE = Path(__file__).resolve().parent.parent / "sample"
+COPIES = int(sys.argv[1]) if len(sys.argv) > 1 else 5000
+
+
+def moved(position, copy):
+    x, y, z = position
+    cos, sin = math.cos(copy), math.sin(copy)
+    x, y = x * cos - y * sin, x * sin + y * cos
+    return [x + 50 * (copy % 40), y - 50 * (copy // 40 % 40), z + 50 * (copy // 1600)]
+
+
+def tiled(helix):
+    atoms, bonds = [], []
+    for copy in range(COPIES):
+        offset = len(atoms)
+        bonds += [[first + offset, second + offset] for first, second in helix["bonds"]]
+        for atom in helix["atoms"]:
+            residue = {**atom["residue"], "chain": f"{atom['residue']['chain']}{copy}"}
+            position = moved(atom["position"], copy)
+            atoms.append(
+                {**atom, "serial": atom["serial"] + offset, "residue": residue, "position": position}
+            )
+    return {**helix, "atoms": atoms, "bonds": bonds}
+
+
+helix = json.loads((SAMPLE / "damaged.json").read_text())
+Path("large.json").write_text(json.dumps(tiled(helix)))
+options = [f"--{name}={SAMPLE / name}.json" for name in ("tables", "peers", "criteria")]
+run = subprocess.run(
+    [os.environ["PROGRAM"], "large.json", *options], capture_output=True, encoding="utf-8", timeout=120
+)
+assert run.returncode == 4, (run.returncode, run.stderr)
+
+rows = [line.split() for line in run.stdout.splitlines()]
+for kind, checked in (("bonds", 49), ("angles", 67), ("clashes", 51)):
+    expected = [kind, str(checked * COPIES), str(COPIES)]
+    assert any(row[:3] == expected for row in rows), (expected, rows[:8])
+
+assert run.stdout.count("\nSpot ") == 2 * COPIES
+for measurement in ("2.100 Å apart", "119.403°", "1.671 Å"):
+    assert run.stdout.count(measurement) == COPIES, measurement
+assert run.stdout.rindex("severe clash") < run.stdout.index("  bond ")
