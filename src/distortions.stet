@@ -32,7 +32,7 @@ pub fn check_bond(bond: Bond, positions: [Point], limits: Limits) -> Finding? {
 
 // This is a pass of its own, so that the floats in `Triangle.angle` stay out of the proof that
 // moving a model changes nothing.
-pub fn with_triangles(angles: [Angle], positions: [Point]) -> List<(Angle, Triangle)> {
+fn with_triangles(angles: [Angle], positions: [Point]) -> List<(Angle, Triangle)> {
   angles.map(
     angle => (
       angle,

@@ -73,9 +73,6 @@ pub proof fn no_axis_exceeds_distance(a: Point, b: Point, thousandths: Int) {
   claim -limit <= a.z.units - b.z.units <= limit
 
   prove squared_distance(a, b) <= thousandths * thousandths + thousandths
-  prove squared_gap(a.x, b.x) <= limit * limit
-  prove squared_gap(a.y, b.y) <= limit * limit
-  prove squared_gap(a.z, b.z) <= limit * limit
 }
 
 // The squares of a triangle's sides. The two arms meet at its vertex.

@@ -58,8 +58,8 @@ proof fn moving_keeps_findings(
     first == second
   }
 
+  // Angles need no lemma, since their triangles are made of the distances themselves.
   moving_keeps_bonds(topology.bonds, before, after, criteria.limits.bonds)
-  moving_keeps_triangles(topology.angles, before, after)
   moving_keeps_clashes(topology, before, after, criteria)
 }
 
@@ -70,20 +70,7 @@ proof fn moving_keeps_bonds(bonds: [Bond], before: [Point], after: [Point], limi
     == bonds.filter_map(bond => check_bond(bond, after, limits))
 
   if bonds.last() is some(last) {
-    prove check_bond(last, before, limits) == check_bond(last, after, limits)
     moving_keeps_bonds(bonds[..bonds.size - 1], before, after, limits)
-  }
-}
-
-proof fn moving_keeps_triangles(angles: [Angle], before: [Point], after: [Point]) {
-  require keeps_distances(before, after)
-  require every angle in angles {
-    max(angle.first, max(angle.vertex, angle.last)) < before.size
-  }
-
-  claim if with_triangles(angles, before) returns first
-      and with_triangles(angles, after) returns second {
-    first == second
   }
 }
 

@@ -4,14 +4,14 @@ part moving
 import ./bonding
 import ./clashes
 import ./criteria { Criteria, Kind, Limits, PerKind, Score }
-import ./distortions { check_bond, with_triangles }
+import ./distortions { check_bond }
 import ./finding { Finding }
 import ./geometry { Point }
 import ./model { Model, Resolution }
 import ./ranking { Peer, Ranking }
 import ./spots { Spot }
 import ./tables { Tables }
-import ./topology { Angle, Bond, Topology }
+import ./topology { Bond, Topology }
 import ./verdict { Objection, Verdict }
 
 pub data Report {
@@ -59,9 +59,13 @@ pub fn check(model: Model, tables: Tables, peers: [Peer], criteria: Criteria) ->
   claim if succeeds { is_fair(result, criteria) }
 
   topology = topology_of(model, tables)
+
+  // A listed bond is a chain of one bond, and `bonded_within` is at least 1.
   prove every i in 0..model.atoms.size, j in 0..model.atoms.size {
     if bonding.is_listed(model.bonds, model.atoms[i].identity(), model.atoms[j].identity()) {
       topology.bonding.partners[i].has(j)
+        and topology.bonding.has_chain(i, j, criteria.contacts.bonded_within)
+        and not clashes.is_clash(topology, model.positions(), criteria, i, j)
     }
   }
 
