@@ -24,3 +24,24 @@
 5. A model with a distorted bond, a distorted angle or a clash is never released unexplained, and
    one with a severe finding is never released at all.
 6. Every finding is in exactly one trouble spot, and the most important spot comes first.
+
+## Other rules that a user would notice
+
+- If the tables have no row for an atom type, a bond or an angle of the model, there's no verdict,
+  and the error names the row. Nothing is left unchecked.
+- A table's row holds in both directions. It may be repeated, but rows that disagree are refused.
+- A bond that's listed twice is one bond. A bond from an atom to itself, to an unknown atom or
+  between different alternates is refused. So are a repeated serial number and a model with no
+  atoms.
+- A chain of bonds exempts two atoms from clashing even if it runs through just one alternate.
+  `bonded_within` is from 1 to 4.
+- Coordinates are rounded to nine places, and have to be within 100,000 Å of 0, so that the
+  arithmetic is exact. Scores may have two places and other numbers three. More are refused.
+- Lengths are measured to 0.001 Å and angles to 0.001°. An angle with an arm of no length is 0°.
+- Scores are rounded up to two places, and percentiles down to a whole number.
+- A peer with the model's own name is an earlier version of it, and isn't comparable. Two peers
+  with one name are refused.
+- A tie with a peer goes to the model, so a score of 0 is always in first place.
+- Spots of equal importance are in the order of their first findings: bonds, angles and then
+  clashes, each in the order of the model's atoms.
+- A field that the format doesn't have is refused, and no criterion has a default.
