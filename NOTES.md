@@ -8,7 +8,7 @@
 - **Is a model that's turned, and then rounded, still the same model?** Rounding the turned
   coordinates to three places moves atoms against each other by up to 0.002 Å. That can carry a
   measurement over a threshold, whatever the checker does, so we take it to be another model.
-  Written with nine places or more, a turned model keeps its measurements.
+  A model of three places keeps its measurements if it's turned and written with nine or more.
 - **Should a model that can't be ranked be held back?** We assume not. It's judged by the other
   criteria, and the report says why there's no ranking.
 - **Where do the three verdicts divide?** The spec doesn't say. We ask for an explanation of any

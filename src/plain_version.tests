@@ -1,5 +1,5 @@
-// A slow version of the whole check, written from README.md. It calls none of the library's code,
-// compares every pair and triple of atoms, and measures in floats.
+// A slow version of the whole check, by the rules in README.md. It calls none of the library's
+// code, compares every pair and triple of atoms, and measures in floats.
 import ./criteria { Kind, Limits }
 import ./generated { Inputs, random_inputs }
 import ./model { Atom, Model }
