@@ -1,5 +1,5 @@
 import ./fixtures { carbon, model_of, on_x_axis, topology_of, usual_criteria }
-import ./geometry { Coordinate }
+import ./geometry { Coordinate, FineLength }
 import ./model { Atom, Model }
 
 fn pairs_in(model: Model, criteria: Criteria = usual_criteria()) -> List<Pair> {
@@ -43,6 +43,14 @@ test "a donor and an acceptor may come closer" {
   expect pairs_in(two_atoms(first, second, apart: 2.051)) == []
   expect pairs_in(two_atoms(first, second, apart: 2.05)) == [(0, 1)]
   expect pairs_in(two_atoms(first, first, apart: 2.5)) == [(0, 1)]
+}
+
+test "water makes a hydrogen bond with a donor, an acceptor or water, but not with carbon" {
+  (other, clashes_at) = each(("N", 1950), ("O", 1900), ("W", 1800), ("C", 2700))
+  (first, second) = each(("W", other), (other, "W"))
+  apart = Coordinate(FineLength.units(clashes_at * 1_000_000))
+  expect pairs_in(two_atoms(first, second, apart + 0.001)) == []
+  expect pairs_in(two_atoms(first, second, apart)) == [(0, 1)]
 }
 
 test "atoms of different alternate conformations don't clash" {

@@ -26,6 +26,7 @@ pub fn simple_tables() -> Tables {
       AtomType { name: "C", radius: 1.7 },
       AtomType { name: "N", radius: 1.55, is_donor: true },
       AtomType { name: "O", radius: 1.5, is_acceptor: true },
+      AtomType { name: "W", radius: 1.4, is_donor: true, is_acceptor: true },  // water
     ],
     lengths: [LengthRow { types: ("C", "C"), ideal: 1.5, sigma: 0.02 }],
     angles: [AngleRow { types: ("C", "C", "C"), ideal: 90, sigma: 2 }],

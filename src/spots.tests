@@ -33,6 +33,26 @@ test "the same residue number in another chain is another residue" {
   expect spots_of([fault(:bond, [0, 1], 5), fault(:bond, [2, 3], 5)], atoms).size == 2
 }
 
+test "residues that differ only by an insertion code are two residues" {
+  inserted = Residue { ..residue(0), insertion: "A" }
+  var atoms = dimers()
+  for index in 2..4 { atoms[index].residue = inserted }
+
+  apart = spots_of([fault(:bond, [0, 1], 5), fault(:bond, [2, 3], 5)], atoms)
+  expect apart.map(spot => spot.residues) == [[residue(0)], [inserted]]
+  expect spots_of([fault(:clash, [1, 2], 0.5)], atoms)[0].residues == [residue(0), inserted]
+}
+
+test "spots of equal importance are in the order of their first findings" {
+  findings = [
+    fault(:bond, [8, 9], 5),
+    fault(:bond, [10, 11], 10),
+    fault(:angle, [2, 3, 4], 5),
+    fault(:clash, [0, 1], 0.5),
+  ]
+  expect residue_numbers(findings) == [[5], [4], [1, 2], [0]]
+}
+
 test "a severe spot comes first, and then the heaviest" {
   findings = [
     fault(:bond, [0, 1], 5),     // weighs 1.25
