@@ -43,5 +43,8 @@
   with one name are refused.
 - A tie with a peer goes to the model, so a score of 0 is always in first place.
 - Spots of equal importance are in the order of their first findings: bonds, angles and then
-  clashes, each in the order of the model's atoms.
+  clashes, each in the order of the model's atoms, where an angle goes by its vertex first. In a
+  spot, the most important finding comes first, and ties are in that same order.
+- Residues are the same only if their chain, number, insertion code and name all are. A spot lists
+  its residues in the order of the atoms that its findings name.
 - A field that the format doesn't have is refused, and no criterion has a default.

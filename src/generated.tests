@@ -1,26 +1,38 @@
 // Random inputs that come close to the thresholds, so that every verdict turns up.
 import random { Rng }
-import ./criteria { Criteria, Hundredths, PerKind, Score }
+import ./criteria { Criteria, Hundredths, Limits, PerKind, Score }
 import ./fixtures { carbon, model_of, residue, simple_tables, usual_criteria }
 import ./geometry { FineLength, Point, Quantity }
-import ./model { Atom, Model }
+import ./model { Atom, Model, Residue }
 import ./ranking { Peer }
 import ./tables { AngleRow, LengthRow, Tables }
 
 pub data Inputs { model: Model, tables: Tables, peers: List<Peer>, criteria: Criteria }
 
-const type_names: List<Text> = ["C", "N", "O"]
+const type_names: List<Text> = ["C", "N", "O", "W"]
 
 pub fn random_inputs(seed: u64) -> Inputs {
   var rng = random.new(seed), criteria = usual_criteria()
   criteria.contacts.bonded_within = 1 + rng.below(4)
   criteria.comparison.min_peers = rng.below(5)
-  criteria.limits.bonds.max_score = random_score(edit rng) * 2
-  criteria.limits.angles.max_score = random_score(edit rng) * 2
-  criteria.limits.clashes.max_score = random_score(edit rng) * 2
-  criteria.limits.clashes.min_percentile = 25 * rng.below(3)
+  criteria.limits = PerKind {
+    bonds: varied(edit rng, criteria.limits.bonds),
+    angles: varied(edit rng, criteria.limits.angles),
+    clashes: varied(edit rng, criteria.limits.clashes),
+  }
+
   peers = List.filled_by(rng.below(8), index => random_peer(edit rng, index))
-  Inputs { model: random_model(edit rng), tables: full_tables(), peers, criteria }
+  Inputs { model: random_model(edit rng), tables: full_tables(edit rng), peers, criteria }
+}
+
+// Each kind has its own limits, so the wrong kind's would show.
+fn varied(edit rng: Rng, usual: Limits) -> Limits {
+  Limits {
+    flag_at: Quantity.units(usual.flag_at.units * (3 + rng.below(3)) / 4),
+    severe_at: Quantity.units(usual.severe_at.units * (3 + rng.below(3)) / 4),
+    max_score: random_score(edit rng) * 2,
+    min_percentile: [0, 10, 25, 50][rng.below(4)],
+  }
 }
 
 fn random_score(edit rng: Rng) -> Score { Hundredths(125 * rng.below(5)) }
@@ -37,25 +49,39 @@ fn random_peer(edit rng: Rng, index: Int) -> Peer {
   }
 }
 
-// Each type has its own sigmas, so a wrong row would show.
-fn full_tables() -> Tables {
+// Each type has its own sigmas, so a wrong row would show. A row is given in one direction, in the
+// other or in both.
+fn full_tables(edit rng: Rng) -> Tables {
   var tables = Tables { ..simple_tables(), lengths: [], angles: [] }
   for i, first in type_names {
-    for j, last in type_names {
-      tables.lengths.push(LengthRow {
-        types: (first, last),
-        ideal: 1.5,
-        sigma: Quantity.units(20 + 5 * (i + j)),
-      })
+    for j, last in type_names[..i + 1] {
+      var ends: List<(Text, Text)> = [(first, last), (last, first)]
+      rng.shuffle(edit ends)
+      for (a, b) in ends[..1 + rng.below(2)] {
+        tables.lengths.push(LengthRow {
+          types: (a, b),
+          ideal: 1.5,
+          sigma: Quantity.units(20 + 5 * (i + j)),
+        })
 
-      for k, vertex in type_names {
-        sigma = Quantity(2 + i + j + 2 * k)
-        tables.angles.push(AngleRow { types: (first, vertex, last), ideal: 90, sigma })
+        for k, vertex in type_names {
+          sigma = Quantity(2 + i + j + 2 * k)
+          tables.angles.push(AngleRow { types: (a, vertex, b), ideal: 90, sigma })
+        }
       }
     }
   }
 
   tables
+}
+
+// Atoms make residues in twos. Some residues differ only by an insertion code, or by their chain.
+fn residue_of(serial: Int) -> Residue {
+  Residue {
+    ..residue(serial / 8),
+    insertion: ["", "A"][serial / 2 % 2],
+    chain: ["A", "B"][serial / 4 % 2],
+  }
 }
 
 // A walk with square corners, whose steps are mostly bonds of about the ideal length.
@@ -70,8 +96,8 @@ fn random_model(edit rng: Rng) -> Model {
     (x, y, z) = (thousandths(at[0]), thousandths(at[1]), thousandths(at[2]))
     model.atoms.push(Atom {
       ..carbon(serial, Point { x, y, z }),
-      residue: residue(serial / 2),
-      atom_type: type_names[rng.below(3)],
+      residue: residue_of(serial),
+      atom_type: type_names[rng.below(type_names.size)],
       alternate: ["", "", "", "", "A", "B"][rng.below(6)],
     })
 
@@ -79,8 +105,21 @@ fn random_model(edit rng: Rng) -> Model {
     if rng.below(15) == 0 { add_bond(edit model, serial, rng.below(serial)) }
   }
 
+  if rng.below(4) == 0 { add_twin(edit model) }
   rng.shuffle(edit model.atoms)
   model
+}
+
+// Adds a copy of the model, well apart from it, so that each spot ties with another.
+fn add_twin(edit model: Model) {
+  count = model.atoms.size
+  model.bonds.append(model.bonds.map(bond => (bond.0 + count, bond.1 + count)))
+  model.atoms.append(model.atoms.map(atom => Atom {
+    ..atom,
+    serial: atom.serial + count,
+    residue: Residue { ..atom.residue, chain: "twin of {atom.residue.chain}" },
+    position: Point { ..atom.position, x: atom.position.x + 200 },
+  }))
 }
 
 fn thousandths(count: Int) -> FineLength { FineLength.units(count * 1_000_000) }

@@ -1,13 +1,17 @@
-// A slow version of the whole check, by the rules in README.md. It calls none of the library's
-// code, compares every pair and triple of atoms, and measures in floats.
-import ./criteria { Kind, Limits }
+// A slow version of the whole check, by the rules in README.md and NOTES.md. It calls none of the
+// library's code, compares every pair and triple of atoms, and measures in floats.
+import ./criteria { Hundredths, Kind, Limits, PerKind, Score }
+import ./finding { Finding }
 import ./generated { Inputs, random_inputs }
-import ./model { Atom, Model }
-import ./release_check
-import ./verdict { Verdict }
+import ./geometry { Quantity }
+import ./model { Atom, Model, Residue }
+import ./ranking { Rank, Ranking }
+import ./release_check { Report }
+import ./spots { Spot }
+import ./verdict { Objection, Verdict }
 
-// The deviation is in thousandths.
-data Fault { kind: Kind, atoms: List<Int>, deviation: Int }
+// A measurement, whether it's flagged or not. The numbers are in thousandths.
+data Fault { kind: Kind, atoms: List<Size>, measured: Int, expected: Int, deviation: Int }
 
 fn nearest(value: F64) -> Int { value.round().to_int() else panic("it's finite") }
 
@@ -44,13 +48,15 @@ fn serials_within(model: Model, atom: Atom, steps: Int) -> List<Int> {
 
 fn bond_faults(inputs: Inputs) -> List<Fault> {
   var faults = List<Fault>()
-  for j, b in inputs.model.atoms {
-    for i, a in inputs.model.atoms[..j] {
-      if not are_bonded(inputs.model, a, b) { continue }
-      row = inputs.tables.lengths.first_where(row => row.types == (a.atom_type, b.atom_type))
+  for i, a in inputs.model.atoms {
+    for j, b in inputs.model.atoms {
+      if not (i < j and are_bonded(inputs.model, a, b)) { continue }
+      either_way = [(a.atom_type, b.atom_type), (b.atom_type, a.atom_type)]
+      row = inputs.tables.lengths.first_where(row => either_way.has(row.types))
         else panic("the tables are full")
-      deviation = 1000 * (length(a, b) - row.ideal.units).abs() / row.sigma.units
-      faults.push(Fault { kind: :bond, atoms: [i, j], deviation })
+      (measured, expected) = (length(a, b), row.ideal.units)
+      deviation = 1000 * (measured - expected).abs() / row.sigma.units
+      faults.push(Fault { kind: :bond, atoms: [i, j], measured, expected, deviation })
     }
   }
 
@@ -60,15 +66,19 @@ fn bond_faults(inputs: Inputs) -> List<Fault> {
 fn angle_faults(inputs: Inputs) -> List<Fault> {
   var faults = List<Fault>()
   for v, vertex in inputs.model.atoms {
-    for j, b in inputs.model.atoms {
-      if not are_bonded(inputs.model, vertex, b) { continue }
-      for i, a in inputs.model.atoms[..j] {
-        if not (are_bonded(inputs.model, vertex, a) and are_together(a, b)) { continue }
-        types = (a.atom_type, vertex.atom_type, b.atom_type)
-        row = inputs.tables.angles.first_where(row => row.types == types)
+    for i, a in inputs.model.atoms {
+      if not are_bonded(inputs.model, vertex, a) { continue }
+      for j, b in inputs.model.atoms {
+        if not (i < j and are_bonded(inputs.model, vertex, b) and are_together(a, b)) { continue }
+        either_way = [
+          (a.atom_type, vertex.atom_type, b.atom_type),
+          (b.atom_type, vertex.atom_type, a.atom_type),
+        ]
+        row = inputs.tables.angles.first_where(row => either_way.has(row.types))
           else panic("the tables are full")
-        deviation = 1000 * (angle(a, vertex, b) - row.ideal.units).abs() / row.sigma.units
-        faults.push(Fault { kind: :angle, atoms: [i, v, j], deviation })
+        (measured, expected) = (angle(a, vertex, b), row.ideal.units)
+        deviation = 1000 * (measured - expected).abs() / row.sigma.units
+        faults.push(Fault { kind: :angle, atoms: [i, v, j], measured, expected, deviation })
       }
     }
   }
@@ -80,25 +90,38 @@ fn clash_faults(inputs: Inputs) -> List<Fault> {
   radii = Map.of(inputs.tables.atom_types, row => (row.name, row.radius.units))
   contacts = inputs.criteria.contacts
   var faults = List<Fault>()
-  for j, b in inputs.model.atoms {
-    bonded = serials_within(inputs.model, b, contacts.bonded_within)
-    for i, a in inputs.model.atoms[..j] {
-      if bonded.has(a.serial) or not are_together(a, b) { continue }
-      var deviation = radii[a.atom_type] + radii[b.atom_type] - length(a, b)
-      if ["NO", "ON"].has(a.atom_type + b.atom_type) {
-        deviation -= contacts.hydrogen_bond_allowance.units
+  for i, a in inputs.model.atoms {
+    bonded = serials_within(inputs.model, a, contacts.bonded_within)
+    for j, b in inputs.model.atoms {
+      if j <= i or bonded.has(b.serial) or not are_together(a, b) { continue }
+      var expected = radii[a.atom_type] + radii[b.atom_type]
+      if ["NO", "ON", "NW", "WN", "OW", "WO", "WW"].has(a.atom_type + b.atom_type) {
+        expected -= contacts.hydrogen_bond_allowance.units
       }
 
-      faults.push(Fault { kind: :clash, atoms: [i, j], deviation })
+      measured = length(a, b)
+      deviation = expected - measured
+      faults.push(Fault { kind: :clash, atoms: [i, j], measured, expected, deviation })
     }
   }
 
   faults
 }
 
-fn limits_for(inputs: Inputs, kind: Kind) -> Limits {
-  limits = inputs.criteria.limits
-  [limits.bonds, limits.angles, limits.clashes][Int(kind)]
+fn pick<T: Copy>(values: PerKind<T>, kind: Kind) -> T {
+  [values.bonds, values.angles, values.clashes][Int(kind)]
+}
+
+fn per_kind<T: Owned>(value_of: fn(Kind) -> T) -> PerKind<T> {
+  PerKind { bonds: value_of(:bond), angles: value_of(:angle), clashes: value_of(:clash) }
+}
+
+fn limits_for(inputs: Inputs, kind: Kind) -> Limits { pick(inputs.criteria.limits, kind) }
+
+fn flagged_faults(inputs: Inputs) -> List<Fault> {
+  (bond_faults(inputs) + angle_faults(inputs) + clash_faults(inputs)).filter(
+    fault => fault.deviation >= limits_for(inputs, fault.kind).flag_at.units
+  )
 }
 
 fn is_severe(inputs: Inputs, fault: Fault) -> Bool {
@@ -128,53 +151,95 @@ fn importance(inputs: Inputs, group: [Fault]) -> (Int, Int) {
   (group.count(fault => is_severe(inputs, fault)), weight)
 }
 
-fn canonical(groups: [List<Fault>]) -> List<List<Text>> {
-  groups.map(group => group.map(fault => "{fault}").sorted()).sorted()
+// Moves the most important to the front, one at a time. Of those that tie, the earliest goes first.
+fn most_important_first(inputs: Inputs, take groups: List<List<Fault>>) -> List<List<Fault>> {
+  var ordered = List<List<Fault>>()
+  while not groups.is_empty() {
+    var best = 0
+    for at, group in groups {
+      if importance(inputs, group) > importance(inputs, groups[best]) { best = at }
+    }
+
+    ordered.push(groups.remove(best))
+  }
+
+  ordered
 }
 
-test "the library agrees with the plain version" (seed: u64) {
-  inputs = random_inputs(seed)
-  report = release_check.check(inputs.model, inputs.tables, inputs.peers, inputs.criteria)
+fn finding_of(fault: Fault) -> Finding {
+  Finding {
+    kind: fault.kind,
+    atoms: fault.atoms,
+    measured: Quantity.units(fault.measured),
+    expected: Quantity.units(fault.expected),
+    deviation: Quantity.units(fault.deviation),
+  }
+}
 
-  measured = [bond_faults(inputs), angle_faults(inputs), clash_faults(inputs)]
-  faults = measured
-    .flat_map(list => list)
-    .filter(fault => fault.deviation >= limits_for(inputs, fault.kind).flag_at.units)
-  spots = report.spots.map(spot => spot.findings.map(found => {
-    Fault {
-      kind: found.kind,
-      atoms: found.atoms.map(atom => Int(atom)),
-      deviation: found.deviation.units,
-    }
-  }))
+fn spot_of(inputs: Inputs, group: [Fault]) -> Spot {
+  var residues = List<Residue>()
+  for index, atom in inputs.model.atoms {
+    if group.any(fault => fault.atoms.has(index)) { _ = residues.push_unique(atom.residue) }
+  }
 
-  expect canonical(spots) == canonical(grouped(inputs.model, faults))
-  expect spots.map(spot => importance(inputs, spot)).reversed().is_sorted()
+  singles = most_important_first(inputs, group.map(fault => List.filled(1, fault)))
+  Spot { residues, findings: singles.map(single => finding_of(single[0])) }
+}
 
+fn plain_spots(inputs: Inputs, faults: [Fault]) -> List<Spot> {
+  groups = grouped(inputs.model, faults)
+  var in_order = List<List<Fault>>()
+  for fault in faults {
+    group = groups.first_where(group => group.has(fault)) else panic("each fault is in a group")
+    _ = in_order.push_unique(faults.filter(other => group.has(other)))
+  }
+
+  most_important_first(inputs, in_order).map(group => spot_of(inputs, group))
+}
+
+fn plain_ranking(inputs: Inputs, scores: PerKind<Score>) -> Ranking {
   peers = inputs.peers.filter(peer => peer.name != "model" and 1.75 <= peer.resolution <= 2.25)
-  is_ranked = peers.size >= inputs.criteria.comparison.min_peers and peers.size > 0
-  var must_revise = faults.any(fault => is_severe(inputs, fault))
-  for at, kind in Kind.all {
-    checked = [measured[0].size, measured[1].size, inputs.model.atoms.size][at]
-    found = faults.count(fault => fault.kind == kind)
-    score = if found == 0 { 0 } else { (100_000 * found + checked - 1) / checked }
-    expect (report.checked.get(kind), report.scores.get(kind).units) == (checked, score)
-    if score > limits_for(inputs, kind).max_score.units { must_revise = true }
+  if peers.size < max(inputs.criteria.comparison.min_peers, 1) {
+    return Ranking { comparable_count: peers.size, ranks: none }
+  }
 
-    ranks = report.ranking.ranks
-    expect (ranks is not none) == is_ranked
-    if ranks is some(given) {
-      no_better = peers.count(
-        peer => [peer.scores.bonds, peer.scores.angles, peer.scores.clashes][at].units >= score
-      )
-      expect given.get(kind).percentile == 100 * no_better / peers.size
-      if 100 * no_better < limits_for(inputs, kind).min_percentile * peers.size {
-        must_revise = true
-      }
+  ranks = per_kind(kind => {
+    no_better = peers.count(peer => pick(peer.scores, kind) >= pick(scores, kind))
+    Rank { place: 1 + peers.size - no_better, percentile: 100 * no_better / peers.size }
+  })
+
+  Ranking { comparable_count: peers.size, ranks }
+}
+
+fn plain_report(inputs: Inputs) -> Report {
+  faults = flagged_faults(inputs)
+  checked: PerKind<Size> = PerKind {
+    bonds: bond_faults(inputs).size,
+    angles: angle_faults(inputs).size,
+    clashes: inputs.model.atoms.size,
+  }
+
+  found = per_kind<Size>(kind => faults.count(fault => fault.kind == kind))
+  scores = per_kind<Score>(kind => {
+    (count, total) = (pick(found, kind), pick(checked, kind))
+    Hundredths.units(if count == 0 { 0 } else { (100_000 * count + total - 1) / total })
+  })
+
+  ranking = plain_ranking(inputs, scores)
+  var objections = List<Objection>()
+  for kind in Kind.all {
+    limits = limits_for(inputs, kind)
+    if faults.any(fault => fault.kind == kind and is_severe(inputs, fault)) {
+      objections.push(:severe_finding(kind))
+    }
+
+    if pick(scores, kind) > limits.max_score { objections.push(:score_too_high(kind)) }
+    if ranking.ranks is some(ranks) and pick(ranks, kind).percentile < limits.min_percentile {
+      objections.push(:rank_too_low(kind))
     }
   }
 
-  verdict: Verdict = if must_revise {
+  verdict: Verdict = if not objections.is_empty() {
     :revise
   } else if faults.is_empty() {
     :release
@@ -182,5 +247,46 @@ test "the library agrees with the plain version" (seed: u64) {
     :release_with_explanations
   }
 
-  expect report.verdict == verdict
+  Report {
+    verdict,
+    objections,
+    checked,
+    found,
+    scores,
+    ranking,
+    spots: plain_spots(inputs, faults),
+  }
+}
+
+fn expect_agreement(inputs: Inputs) {
+  expect release_check.check(inputs.model, inputs.tables, inputs.peers, inputs.criteria)
+    == plain_report(inputs)
+}
+
+test "the library agrees with the plain version" (seed: u64) {
+  expect_agreement(random_inputs(seed))
+}
+
+// The comparison says nothing about a case that never turns up, and these are the rare ones.
+test "the two agree on models that have tied spots, insertion codes and water" {
+  var seen = Set<Text>()
+  for seed in 0..300 {
+    inputs = random_inputs(u64(seed))
+    expect_agreement(inputs)
+
+    faults = flagged_faults(inputs)
+    groups = grouped(inputs.model, faults)
+    if Set.of(groups.map(group => importance(inputs, group))).size < groups.size { seen.add("tie") }
+
+    for fault in faults {
+      (a, b) = (inputs.model.atoms[fault.atoms[0]], inputs.model.atoms[fault.atoms[1]])
+      if a.residue.insertion == "A" and b.residue == Residue { ..a.residue, insertion: "" } {
+        seen.add("insertion")
+      }
+
+      if fault.kind == :clash and a.atom_type == "W" and b.atom_type == "W" { seen.add("water") }
+    }
+  }
+
+  expect seen.keys().sorted() == ["insertion", "tie", "water"]
 }
