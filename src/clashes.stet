@@ -3,6 +3,7 @@ import ./criteria { Contacts, Criteria }
 import ./finding { Finding, is_flagged }
 import ./geometry { Point, Quantity, distance }
 import ./grid { Grid, Reach }
+import ./model { are_rivals }
 import ./tables { AtomType }
 import ./topology { Topology }
 
@@ -24,7 +25,7 @@ pub spec fn is_clash(
   allowance = if is_hydrogen_bond { criteria.contacts.hydrogen_bond_allowance.units } else { 0 }
   overlap = a.radius.units + b.radius.units - distance(positions[i], positions[j]).units
   overlap - allowance >= criteria.limits.clashes.flag_at.units
-    and topology.atoms[i].coexists_with(topology.atoms[j])
+    and not are_rivals(topology.atoms[i], topology.atoms[j])
     and not topology.bonding.has_chain(i, j, criteria.contacts.bonded_within)
 }
 

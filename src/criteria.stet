@@ -12,6 +12,8 @@ pub table Kind | plural: Str {
 pub data PerKind<T> { bonds: T, angles: T, clashes: T }
 
 pub fn PerKind.get(self, kind: Kind) -> read T {
+  claim identical(result, [@bonds, @angles, @clashes][Int(kind)])
+
   match kind {
     :bond => @bonds
     :angle => @angles

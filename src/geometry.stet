@@ -46,9 +46,18 @@ fn squared_gap(a: Coordinate, b: Coordinate) -> i128 {
   gap * gap
 }
 
+// The square of the true distance by Pythagoras, in a coordinate's units.
+pub spec fn exact_square(a: Point, b: Point) -> Int {
+  (x, y, z) = (a.x.units - b.x.units, a.y.units - b.y.units, a.z.units - b.z.units)
+  x * x + y * y + z * z
+}
+
 // Models are published with three places, which makes this a whole number with no rounding. If such
 // a model is turned, its coordinates change in the ninth place, and rounding takes that out again.
 pub fn squared_distance(a: Point, b: Point) -> SquaredDistance {
+  // It's the true square, to the nearest millionth.
+  claim -500_000_000_000 <= exact_square(a, b) - result * 1_000_000_000_000 < 500_000_000_000
+
   exact = squared_gap(a.x, b.x) + squared_gap(a.y, b.y) + squared_gap(a.z, b.z)
   Int((exact + 500_000_000_000) / 1_000_000_000_000)
 }

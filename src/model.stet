@@ -36,8 +36,15 @@ pub fn Atom.identity(self) -> Identity {
 pub fn Model.identities(self) -> List<Identity> { @atoms.map(atom => atom.identity()) }
 pub fn Model.positions(self) -> List<Point> { @atoms.map(atom => atom.position) }
 
+// Whether each atom is in an alternate conformation, and not in the same one.
+pub spec fn are_rivals(a: Identity, b: Identity) -> Bool {
+  a.alternate.size > 0 and b.alternate.size > 0 and a.alternate != b.alternate
+}
+
 // Atoms of different alternate conformations are never there at the same time.
 pub fn Identity.coexists_with(self, other: Identity) -> Bool {
+  claim result == not are_rivals(self, other)
+
   @alternate == "" or other.alternate == "" or @alternate == other.alternate
 }
 

@@ -12,23 +12,47 @@ pub data Spot {
 
 pub spec fn findings_in(spots: [Spot]) -> [Finding] { spots.flat_map(spot => spot.findings) }
 
-// Findings matter more if more of them are severe, and after that if they weigh more in all.
-pub fn importance(findings: [Finding], limits: PerKind<Limits>) -> (Int, i128) {
+// What importance is. Claims compare the order of spots with this, so it mustn't share the code
+// below. Findings matter more if more of them are severe, and after that if they weigh more in all.
+pub spec fn matters_more(these: [Finding], those: [Finding], limits: PerKind<Limits>) -> Bool {
+  if severe_count(these, limits) != severe_count(those, limits) {
+    return severe_count(these, limits) > severe_count(those, limits)
+  }
+
+  total_weight(these, limits) > total_weight(those, limits)
+}
+
+pub spec fn severe_count(findings: [Finding], limits: PerKind<Limits>) -> Int {
+  findings.count(found => found.deviation >= limits.get(found.kind).severe_at)
+}
+
+pub spec fn total_weight(findings: [Finding], limits: PerKind<Limits>) -> Int {
+  findings.sum(found => 1000 * found.deviation.units / limits.get(found.kind).flag_at.units)
+}
+
+// No spot matters more than one that's before it.
+pub spec fn are_in_order(spots: [Spot], limits: PerKind<Limits>) -> Bool {
+  every later in 0..spots.size, earlier in 0..later {
+    not matters_more(spots[later].findings, spots[earlier].findings, limits)
+  }
+}
+
+fn importance(findings: [Finding], limits: PerKind<Limits>) -> (Int, i128) {
+  claim result.0 == severe_count(findings, limits) and result.1 == total_weight(findings, limits)
+
   (findings.count(found => found.is_severe(limits)), findings.sum(found => found.weight(limits)))
 }
 
 fn highest_first(findings: [Finding], limits: PerKind<Limits>) -> (Int, i128) {
-  (severe_count, weight) = importance(findings, limits)
-  (-severe_count, -weight)
+  (severe, weight) = importance(findings, limits)
+  (-severe, -weight)
 }
 
 // Spots of equal importance keep the order of their first findings.
 pub fn find_spots(findings: [Finding], atoms: [Identity], limits: PerKind<Limits>) -> List<Spot> {
   claim is_permutation(findings_in(result), findings)
   claim every spot in result { not spot.findings.is_empty() }
-  claim every i in 1..result.size {
-    importance(result[i - 1].findings, limits) >= importance(result[i].findings, limits)
-  }
+  claim are_in_order(result, limits)
 
   groups = group_by_label(findings, link_residues(findings, atoms))
   spots = groups.map(group => spot_of(group, atoms, limits))
@@ -48,9 +72,7 @@ pub fn find_spots(findings: [Finding], atoms: [Identity], limits: PerKind<Limits
 
 fn by_importance(spots: [Spot], limits: PerKind<Limits>) -> List<Spot> {
   claim is_permutation(result, spots)
-  claim every i in 1..result.size {
-    importance(result[i - 1].findings, limits) >= importance(result[i].findings, limits)
-  }
+  claim are_in_order(result, limits)
 
   spots.sorted_by(spot => highest_first(spot.findings, limits))
 }
