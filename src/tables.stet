@@ -22,6 +22,50 @@ pub Tables is Json
 
 pub data Ideal { value: Distance, sigma: Sigma }
 
+// What the tables say. Claims compare the Dictionary with these, so they mustn't share its code.
+pub spec fn type_in(rows: [AtomType], name: Str) -> AtomType? {
+  rows.first_where(row => row.name == name)
+}
+
+pub spec fn length_in(rows: [LengthRow], a: Str, b: Str) -> Ideal? {
+  row = try rows.first_where(row => row.is_for(a, b))
+  Ideal { value: row.ideal, sigma: row.sigma }
+}
+
+pub spec fn angle_in(rows: [AngleRow], a: Str, vertex: Str, b: Str) -> Ideal? {
+  row = try rows.first_where(row => row.is_for(a, vertex, b))
+  Ideal { value: row.ideal, sigma: row.sigma }
+}
+
+pub spec fn LengthRow.is_for(self, a: Str, b: Str) -> Bool {
+  (@types.0 == a and @types.1 == b) or (@types.0 == b and @types.1 == a)
+}
+
+pub spec fn AngleRow.is_for(self, a: Str, vertex: Str, b: Str) -> Bool {
+  @types.1 == vertex and ((@types.0 == a and @types.2 == b) or (@types.0 == b and @types.2 == a))
+}
+
+// Any two rows for the same types agree.
+pub spec fn Tables.are_consistent(self) -> Bool {
+  types_agree(@atom_types) and lengths_agree(@lengths) and angles_agree(@angles)
+}
+
+pub spec fn types_agree(rows: [AtomType]) -> Bool {
+  every a in rows, b in rows { a.name != b.name or a == b }
+}
+
+pub spec fn lengths_agree(rows: [LengthRow]) -> Bool {
+  every a in rows, b in rows {
+    if a.is_for(b.types.0, b.types.1) { a.ideal == b.ideal and a.sigma == b.sigma }
+  }
+}
+
+pub spec fn angles_agree(rows: [AngleRow]) -> Bool {
+  every a in rows, b in rows {
+    if a.is_for(b.types.0, b.types.1, b.types.2) { a.ideal == b.ideal and a.sigma == b.sigma }
+  }
+}
+
 // Each case holds the row's type names, joined by dashes.
 pub type TableError = conflicting_rows(Text) | missing_row(Text)
 
@@ -35,42 +79,108 @@ pub TableError is Shown {
 }
 
 // The tables, indexed by type names.
-pub type Dictionary { atom_types: Map<Text, AtomType>, ideals: Map<List<Text>, Ideal> }
+pub type Dictionary {
+  atom_types: Map<Text, AtomType>,
+  lengths: Map<(Text, Text), Ideal>,
+  angles: Map<(Text, Text, Text), Ideal>,
+}
+
+// Each lookup gives what a search of the tables would.
+pub spec fn Dictionary.is_index_of(self, tables: Tables) -> Bool {
+  every name: Text { @atom_types.get(name) == type_in(tables.atom_types, name) }
+    and every a: Text, b: Text { @lengths.get((a, b)) == length_in(tables.lengths, a, b) }
+    and every a: Text, vertex: Text, b: Text {
+      @angles.get((a, vertex, b)) == angle_in(tables.angles, a, vertex, b)
+    }
+}
 
 // A row may be repeated. Rows that disagree are refused, or their order would decide a verdict.
 pub fn Dictionary.of(tables: Tables) -> Dictionary {
-  var dictionary = Dictionary { atom_types: Map(), ideals: Map() }
-  for row in tables.atom_types {
-    if dictionary.atom_types.get_or_insert(row.name, row) != row {
-      fail TableError.conflicting_rows(row.name)
-    }
-  }
+  claim succeeds == tables.are_consistent()
+  claim if succeeds { result.is_index_of(tables) }
 
-  for row in tables.lengths {
-    dictionary.add([row.types.0, row.types.1], Ideal { value: row.ideal, sigma: row.sigma })
+  Dictionary {
+    atom_types: index_types(tables.atom_types),
+    lengths: index_lengths(tables.lengths),
+    angles: index_angles(tables.angles),
   }
-
-  for row in tables.angles {
-    (first, vertex, last) = row.types
-    dictionary.add([first, vertex, last], Ideal { value: row.ideal, sigma: row.sigma })
-  }
-
-  dictionary
 }
 
-fn Dictionary.add(edit self, types: List<Text>, ideal: Ideal) {
-  for key in [types, types.reversed()] {
-    if @ideals.get_or_insert(key, ideal) != ideal {
-      fail TableError.conflicting_rows(types.join("-"))
+fn index_types(rows: [AtomType]) -> Map<Text, AtomType> {
+  claim succeeds == types_agree(rows)
+  claim if succeeds {
+    every name: Text { result.get(name) == type_in(rows, name) }
+  }
+
+  var index = Map<Text, AtomType>()
+  for at, row in rows {
+    invariant types_agree(rows[..at])
+    invariant every name: Text { index.get(name) == type_in(rows[..at], name) }
+
+    if index.get_or_insert(row.name, row) != row { fail TableError.conflicting_rows(row.name) }
+  }
+
+  index
+}
+
+fn index_lengths(rows: [LengthRow]) -> Map<(Text, Text), Ideal> {
+  claim succeeds == lengths_agree(rows)
+  claim if succeeds {
+    every a: Text, b: Text { result.get((a, b)) == length_in(rows, a, b) }
+  }
+
+  var index = Map<(Text, Text), Ideal>()
+  for at, row in rows {
+    invariant lengths_agree(rows[..at])
+    invariant every a: Text, b: Text { index.get((a, b)) == length_in(rows[..at], a, b) }
+
+    (first, last) = row.types
+    ideal = Ideal { value: row.ideal, sigma: row.sigma }
+    if index.get_or_insert((first, last), ideal) != ideal {
+      fail TableError.conflicting_rows("{first}-{last}")
+    }
+
+    index[(last, first)] = ideal
+  }
+
+  index
+}
+
+fn index_angles(rows: [AngleRow]) -> Map<(Text, Text, Text), Ideal> {
+  claim succeeds == angles_agree(rows)
+  claim if succeeds {
+    every a: Text, vertex: Text, b: Text {
+      result.get((a, vertex, b)) == angle_in(rows, a, vertex, b)
     }
   }
+
+  var index = Map<(Text, Text, Text), Ideal>()
+  for at, row in rows {
+    invariant angles_agree(rows[..at])
+    invariant every a: Text, b: Text, c: Text {
+      index.get((a, b, c)) == angle_in(rows[..at], a, b, c)
+    }
+
+    (first, vertex, last) = row.types
+    ideal = Ideal { value: row.ideal, sigma: row.sigma }
+    if index.get_or_insert((first, vertex, last), ideal) != ideal {
+      fail TableError.conflicting_rows("{first}-{vertex}-{last}")
+    }
+
+    index[(last, vertex, first)] = ideal
+  }
+
+  index
 }
 
 pub fn Dictionary.atom_type(self, name: Str) -> AtomType {
   @atom_types.get(name) else fail TableError.missing_row(name)
 }
 
-// The ideal length for two types, or the ideal angle for three.
-pub fn Dictionary.ideal(self, types: List<Text>) -> Ideal {
-  @ideals.get(types) else fail TableError.missing_row(types.join("-"))
+pub fn Dictionary.length(self, first: Str, last: Str) -> Ideal {
+  @lengths.get((first, last)) else fail TableError.missing_row("{first}-{last}")
+}
+
+pub fn Dictionary.angle(self, first: Str, vertex: Str, last: Str) -> Ideal {
+  @angles.get((first, vertex, last)) else fail TableError.missing_row("{first}-{vertex}-{last}")
 }

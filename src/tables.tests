@@ -9,28 +9,38 @@ fn small_tables() -> Tables {
 test "a row is found from either end" {
   dictionary = Dictionary.of(small_tables())
   expect dictionary.atom_type("C").radius == 1.7
-  expect dictionary.ideal(["C", "O"]) == Ideal { value: 1.231, sigma: 0.02 }
-  expect dictionary.ideal(["O", "C"]) == Ideal { value: 1.231, sigma: 0.02 }
-  expect dictionary.ideal(["O", "C", "N"]) == Ideal { value: 123, sigma: 1.6 }
+  expect dictionary.length("C", "O") == Ideal { value: 1.231, sigma: 0.02 }
+  expect dictionary.length("O", "C") == Ideal { value: 1.231, sigma: 0.02 }
+  expect dictionary.angle("O", "C", "N") == Ideal { value: 123, sigma: 1.6 }
 }
 
 test "a missing row is named" {
   dictionary = Dictionary.of(small_tables())
   expect dictionary.atom_type("S") fails :missing_row("S")
-  expect dictionary.ideal(["C", "N"]) fails :missing_row("C-N")
-  expect dictionary.ideal(["C", "N", "O"]) fails :missing_row("C-N-O")
+  expect dictionary.length("C", "N") fails :missing_row("C-N")
+  expect dictionary.angle("C", "N", "O") fails :missing_row("C-N-O")
 }
 
 test "a row may be repeated, but not contradicted" {
   var tables = small_tables()
   tables.lengths.push(LengthRow { types: ("O", "C"), ideal: 1.231, sigma: 0.02 })
-  expect Dictionary.of(tables).ideal(["C", "O"]).value == 1.231
+  expect Dictionary.of(tables).length("C", "O").value == 1.231
 
   tables.lengths[1].sigma = 0.03
   expect Dictionary.of(tables) fails :conflicting_rows("O-C")
 
   tables.atom_types.push(AtomType { name: "C", radius: 1.7, is_donor: true })
   expect Dictionary.of(tables) fails :conflicting_rows("C")
+}
+
+test "an angle's row may be repeated from the other end, but not contradicted" {
+  var tables = small_tables()
+  tables.angles.push(AngleRow { types: ("O", "C", "N"), ideal: 123, sigma: 1.6 })
+  tables.angles.push(AngleRow { types: ("C", "N", "O"), ideal: 100, sigma: 1 })  // another vertex
+  expect Dictionary.of(tables).angle("N", "C", "O").value == 123
+
+  tables.angles[1].ideal = 124
+  expect Dictionary.of(tables) fails :conflicting_rows("O-C-N")
 }
 
 test "a row that can't be measured against is refused" {

@@ -44,7 +44,7 @@ fn list_bonds(atoms: [Identity], bonding: Bonding, dictionary: Dictionary) -> Li
   for first, partners in bonding.partners {
     for second in partners {
       if second < first { continue }
-      ideal = dictionary.ideal([atoms[first].atom_type, atoms[second].atom_type])
+      ideal = dictionary.length(atoms[first].atom_type, atoms[second].atom_type)
       bonds.push(Bond { first, second, ideal })
     }
   }
@@ -59,7 +59,8 @@ fn list_angles(atoms: [Identity], bonding: Bonding, dictionary: Dictionary) -> L
     for at, first in partners {
       for last in partners[at + 1..] {
         if not atoms[first].coexists_with(atoms[last]) { continue }
-        ideal = dictionary.ideal([first, vertex, last].map(index => atoms[index].atom_type))
+        ideal =
+          dictionary.angle(atoms[first].atom_type, atoms[vertex].atom_type, atoms[last].atom_type)
         angles.push(Angle { first, vertex, last, ideal })
       }
     }
