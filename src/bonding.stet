@@ -1,5 +1,5 @@
 // Which atoms are bonded to which. From here on, an atom is known by its index in the model.
-import ./model { Identity, SerialPair }
+import ./model { Identity, SerialPair, are_rivals }
 
 // Each case holds serial numbers.
 pub type BondingError =
@@ -25,26 +25,44 @@ pub type Bonding { pub readonly partners: List<List<Size>> }
   claim every list in @partners {
     every atom in list { atom < @partners.size }
   }
+  claim every list in @partners { list.strictly_sorted((a, b) => a < b) }
 
 // Whether the model lists a bond between these two atoms.
 pub spec fn is_listed(bonds: [SerialPair], first: Identity, second: Identity) -> Bool {
   bonds.has((first.serial, second.serial)) or bonds.has((second.serial, first.serial))
 }
 
+// Each atom's partners are the atoms that the model lists it as bonded to.
+pub spec fn Bonding.follows(self, atoms: [Identity], bonds: [SerialPair]) -> Bool {
+  @partners.size == atoms.size and every i in 0..atoms.size, j in 0..atoms.size {
+    @partners[i].has(j) == is_listed(bonds, atoms[i], atoms[j])
+  }
+}
+
+// No serial number is repeated, and each bond joins two atoms that can be there together.
+pub spec fn makes_sense(atoms: [Identity], bonds: [SerialPair]) -> Bool {
+  has_distinct_serials(atoms) and every bond in bonds { joins_two_atoms(atoms, bond) }
+}
+
+pub spec fn has_distinct_serials(atoms: [Identity]) -> Bool {
+  every i in 0..atoms.size, j in 0..i { atoms[i].serial != atoms[j].serial }
+}
+
+pub spec fn joins_two_atoms(atoms: [Identity], bond: SerialPair) -> Bool {
+  bond.0 != bond.1 and any a in atoms, b in atoms {
+    a.serial == bond.0 and b.serial == bond.1 and not are_rivals(a, b)
+  }
+}
+
 // A bond that's listed twice, as it often is from each end, is one bond.
 pub fn Bonding.of(atoms: [Identity], bonds: [SerialPair]) -> Bonding {
-  claim if succeeds { result.partners.size == atoms.size }
-  claim if succeeds {
-    every i in 0..atoms.size {
-      every j in 0..atoms.size {
-        result.partners[i].has(j) == is_listed(bonds, atoms[i], atoms[j])
-      }
-    }
-  }
+  claim succeeds == makes_sense(atoms, bonds)
+  claim if succeeds { result.follows(atoms, bonds) }
 
   indexes = index_by_serial(atoms)
   var partners = List.filled(atoms.size, List<Size>())
   for at, bond in bonds {
+    invariant every earlier in bonds[..at] { joins_two_atoms(atoms, earlier) }
     invariant every i in 0..atoms.size {
       every j in 0..atoms.size {
         partners[i].has(j) == is_listed(bonds[..at], atoms[i], atoms[j])
@@ -66,6 +84,7 @@ pub fn Bonding.of(atoms: [Identity], bonds: [SerialPair]) -> Bonding {
 }
 
 fn index_by_serial(atoms: [Identity]) -> Map<Int, Size> {
+  claim succeeds == has_distinct_serials(atoms)
   claim if succeeds {
     every i, atom in atoms { result.get(atom.serial) == i }
   }
@@ -76,6 +95,9 @@ fn index_by_serial(atoms: [Identity]) -> Map<Int, Size> {
 
   var indexes = Map<Int, Size>()
   for index, atom in atoms {
+    invariant every i in 0..index { indexes.get(atoms[i].serial) == i }
+    invariant every serial, i in indexes { i < index and atoms[i].serial == serial }
+
     if indexes.has(atom.serial) { fail BondingError.repeated_serial(atom.serial) }
     indexes[atom.serial] = index
   }
@@ -86,6 +108,7 @@ fn index_by_serial(atoms: [Identity]) -> Map<Int, Size> {
 // Sorts, and drops repeats.
 fn ascending(indexes: [Size]) -> List<Size> {
   claim every index: Size { result.has(index) == indexes.has(index) }
+  claim result.strictly_sorted((a, b) => a < b)
 
   var sorted = indexes.sorted()
   sorted.dedup()
