@@ -33,8 +33,25 @@ pub fn Atom.identity(self) -> Identity {
   Identity { serial: @serial, residue: @residue, atom_type: @atom_type, alternate: @alternate }
 }
 
-pub fn Model.identities(self) -> List<Identity> { @atoms.map(atom => atom.identity()) }
-pub fn Model.positions(self) -> List<Point> { @atoms.map(atom => atom.position) }
+// Claims see a model through these two, so each says that it loses nothing.
+pub fn Model.identities(self) -> List<Identity> {
+  claim result.size == @atoms.size
+  claim every i, atom in @atoms {
+    result[i].serial == atom.serial
+      and result[i].residue == atom.residue
+      and result[i].atom_type == atom.atom_type
+      and result[i].alternate == atom.alternate
+  }
+
+  @atoms.map(atom => atom.identity())
+}
+
+pub fn Model.positions(self) -> List<Point> {
+  claim result.size == @atoms.size
+  claim every i, atom in @atoms { result[i] == atom.position }
+
+  @atoms.map(atom => atom.position)
+}
 
 // Whether each atom is in an alternate conformation, and not in the same one.
 pub spec fn are_rivals(a: Identity, b: Identity) -> Bool {

@@ -15,6 +15,17 @@ spec fn differs_only_in_positions(model: Model, moved: Model) -> Bool {
     and model.bonds == moved.bonds
 }
 
+// Wherever its atoms are, a model is refused exactly when the original is.
+pub proof fn moving_keeps_a_model_acceptable(
+  model: Model,
+  moved: Model,
+  tables: Tables,
+  peers: [Peer],
+) {
+  require differs_only_in_positions(model, moved)
+  claim rules.are_acceptable(moved, tables, peers) == rules.are_acceptable(model, tables, peers)
+}
+
 pub proof fn moving_keeps_the_report(
   model: Model,
   moved: Model,

@@ -45,6 +45,10 @@ pub spec fn count_comparable(
   )
 }
 
+pub spec fn has_repeats(peers: [Peer]) -> Bool {
+  any i in 0..peers.size, j in 0..i { peers[i].name == peers[j].name }
+}
+
 // A name that's listed twice is refused, or one earlier model could make up the minimum by itself.
 pub fn rank_model(
   name: Str,
@@ -59,9 +63,7 @@ pub fn rank_model(
     (result.ranks is none) == (count < comparison.min_peers or count == 0)
   }
 
-  claim fails == any i in 0..peers.size {
-    any j in 0..i { peers[i].name == peers[j].name }
-  }
+  claim fails == has_repeats(peers)
 
   refuse_repeats(peers)
   comparable = peers.filter(
@@ -83,9 +85,7 @@ pub fn rank_model(
 }
 
 fn refuse_repeats(peers: [Peer]) {
-  claim fails == any i in 0..peers.size {
-    any j in 0..i { peers[i].name == peers[j].name }
-  }
+  claim fails == has_repeats(peers)
 
   var names = Set<Text>()
   for at, peer in peers {

@@ -9,6 +9,7 @@ import ./finding { Finding }
 import ./geometry { Point }
 import ./model { Model, Resolution }
 import ./ranking { Peer, Ranking }
+import ./rules
 import ./spots { Spot }
 import ./tables { Tables }
 import ./topology { Bond, Topology }
@@ -29,6 +30,8 @@ pub spec fn Report.findings(self) -> [Finding] { spots.findings_in(@spots) }
 
 // Fails if the inputs contradict themselves, or if the tables don't cover the model.
 pub fn check(model: Model, tables: Tables, peers: [Peer], criteria: Criteria) -> Report {
+  claim succeeds == rules.are_acceptable(model, tables, peers)
+
   // Each overlapping pair is reported exactly once, and no other pair is.
   claim if succeeds {
     every i: Size, j: Size {
@@ -117,6 +120,7 @@ fn assess(
   peers: [Peer],
   criteria: Criteria,
 ) -> Report {
+  claim fails == ranking.has_repeats(peers)
   claim if succeeds { is_permutation(result.findings(), findings) }
   claim if succeeds { is_fair(result, criteria) }
   claim if succeeds {
