@@ -1,44 +1,130 @@
 // Finds the bonds and angles that are too far from their ideals.
 import ./criteria { Kind, Limits }
-import ./finding { Deviation, Finding, is_flagged }
-import ./geometry { Distance, Point, Quantity, Triangle }
+import ./finding { Deviation, Finding, count_at, is_flagged }
+import ./geometry { Degrees, Distance, Point, Quantity, Triangle, distance, squared_distance }
 import ./tables { Ideal }
 import ./topology { Angle, Bond }
 
+// What a distortion is. Too short counts as much as too long, and nothing is rounded.
+pub spec fn is_distorted(measured: Distance, ideal: Ideal, limits: Limits) -> Bool {
+  1000 * (measured.units - ideal.value.units).abs() >= limits.flag_at.units * ideal.sigma.units
+}
+
+// The finding gives this measurement, this ideal, and how many sigmas lie between them.
+pub spec fn states(found: Finding, measured: Distance, ideal: Ideal) -> Bool {
+  found.measured == measured
+    and found.expected == ideal.value
+    and found.deviation.units
+      == 1000 * (measured.units - ideal.value.units).abs() / ideal.sigma.units
+}
+
+// The measurements between the atoms at these indexes.
+pub spec fn length_at(positions: [Point], i: Int, j: Int) -> Distance {
+  if not (0 <= min(i, j) and max(i, j) < positions.size) { return 0 }
+  distance(positions[i], positions[j])
+}
+
+pub spec fn angle_at(positions: [Point], i: Int, vertex: Int, j: Int) -> Degrees {
+  if not (0 <= min(i, min(vertex, j)) and max(i, max(vertex, j)) < positions.size) { return 0 }
+  sides = Triangle {
+    arm: squared_distance(positions[i], positions[vertex]),
+    other_arm: squared_distance(positions[vertex], positions[j]),
+    opposite: squared_distance(positions[i], positions[j]),
+  }
+
+  sides.checked_angle() else 0
+}
+
+// The findings about bonds are those of the distorted ones in this list, each with its own numbers.
+pub spec fn reports_bonds(
+  findings: [Finding],
+  bonds: [Bond],
+  positions: [Point],
+  limits: Limits,
+) -> Bool {
+  every i: Size, j: Size {
+    count_at(findings, :bond, [i, j]) == bonds.count(bond => {
+      bond.first == i
+        and bond.second == j
+        and is_distorted(length_at(positions, i, j), bond.ideal, limits)
+    })
+  }
+    and every found in findings {
+      found.kind != :bond or any bond in bonds {
+        found.atoms == [bond.first, bond.second]
+          and states(found, length_at(positions, bond.first, bond.second), bond.ideal)
+      }
+    }
+}
+
+pub spec fn reports_angles(
+  findings: [Finding],
+  angles: [Angle],
+  positions: [Point],
+  limits: Limits,
+) -> Bool {
+  every i: Size, v: Size, j: Size {
+    count_at(findings, :angle, [i, v, j]) == angles.count(angle => {
+      angle.first == i
+        and angle.vertex == v
+        and angle.last == j
+        and is_distorted(angle_at(positions, i, v, j), angle.ideal, limits)
+    })
+  }
+    and every found in findings {
+      found.kind != :angle or any angle in angles {
+        found.atoms == [angle.first, angle.vertex, angle.last]
+          and states(found, angle_at(positions, angle.first, angle.vertex, angle.last), angle.ideal)
+      }
+    }
+}
+
 pub fn distorted_bonds(bonds: [Bond], positions: [Point], limits: Limits) -> List<Finding> {
+  proved require every bond in bonds { max(bond.first, bond.second) < positions.size }
   claim every found in result { found.kind == :bond }
+  claim reports_bonds(result, bonds, positions, limits)
 
   bonds.filter_map(bond => check_bond(bond, positions, limits))
 }
 
 pub fn distorted_angles(angles: [Angle], positions: [Point], limits: Limits) -> List<Finding> {
-  claim every found in result { found.kind == :angle }
+  proved require every angle in angles {
+    max(angle.first, max(angle.vertex, angle.last)) < positions.size
+  }
 
-  with_triangles(angles, positions).filter_map(((angle, triangle)) => {
-    distortion(
-      :angle,
-      [angle.first, angle.vertex, angle.last],
-      triangle.angle(),
-      angle.ideal,
-      limits,
-    )
-  })
+  claim every found in result { found.kind == :angle }
+  claim reports_angles(result, angles, positions, limits)
+  claim result == angles.filter_map(angle => angle_finding(angle, positions, limits))
+
+  proof angle_findings_are_right(angles, positions, limits)
+  angles.filter_map(angle => check_angle(angle, positions, limits))
+}
+
+proof fn angle_findings_are_right(angles: [Angle], positions: [Point], limits: Limits) {
+  claim reports_angles(
+    angles.filter_map(angle => angle_finding(angle, positions, limits)),
+    angles,
+    positions,
+    limits,
+  )
+}
+
+// What `check_angle` gives. A proof about a list of angles needs a version that can't panic.
+pub spec fn angle_finding(angle: Angle, positions: [Point], limits: Limits) -> Finding? {
+  measured = angle_at(positions, angle.first, angle.vertex, angle.last)
+  distortion(:angle, [angle.first, angle.vertex, angle.last], measured, angle.ideal, limits)
 }
 
 pub fn check_bond(bond: Bond, positions: [Point], limits: Limits) -> Finding? {
-  length = geometry.distance(positions[bond.first], positions[bond.second])
+  length = distance(positions[bond.first], positions[bond.second])
   distortion(:bond, [bond.first, bond.second], length, bond.ideal, limits)
 }
 
-// This is a pass of its own, so that the floats in `Triangle.angle` stay out of the proof that
-// moving a model changes nothing.
-fn with_triangles(angles: [Angle], positions: [Point]) -> List<(Angle, Triangle)> {
-  angles.map(
-    angle => (
-      angle,
-      geometry.triangle(positions[angle.first], positions[angle.vertex], positions[angle.last]),
-    )
-  )
+fn check_angle(angle: Angle, positions: [Point], limits: Limits) -> Finding? {
+  claim result == angle_finding(angle, positions, limits)
+
+  sides = geometry.triangle(positions[angle.first], positions[angle.vertex], positions[angle.last])
+  distortion(:angle, [angle.first, angle.vertex, angle.last], sides.angle(), angle.ideal, limits)
 }
 
 fn distortion(
@@ -48,10 +134,10 @@ fn distortion(
   ideal: Ideal,
   limits: Limits,
 ) -> Finding? {
-  // Too short counts as much as too long, and rounding never moves a value over the threshold.
-  claim (result is not none)
-    == (1000 * (measured.units - ideal.value.units).abs()
-      >= limits.flag_at.units * ideal.sigma.units)
+  claim (result is not none) == is_distorted(measured, ideal, limits)
+  claim if result is some(found) {
+    found.kind == kind and found.atoms == atoms and states(found, measured, ideal)
+  }
 
   deviation = sigmas_from_ideal(measured, ideal)
   if not is_flagged(deviation, limits) { return none }

@@ -13,6 +13,11 @@ pub data Finding {
   deviation: Deviation,
 }
 
+// How many of the findings are of this kind, at these atoms.
+pub spec fn count_at(findings: [Finding], kind: Kind, atoms: [Size]) -> Int {
+  findings.count(found => found.kind == kind and found.atoms == atoms)
+}
+
 pub fn is_flagged(deviation: Quantity, limits: Limits) -> Bool { deviation >= limits.flag_at }
 
 pub fn Finding.is_severe(self, limits: PerKind<Limits>) -> Bool {

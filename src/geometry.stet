@@ -98,6 +98,16 @@ pub fn triangle(first: Point, vertex: Point, last: Point) -> Triangle {
 // The angle at the vertex by the law of cosines, to the nearest thousandth of a degree. An arm with
 // no length has no direction, so its angle counts as fully collapsed.
 pub fn Triangle.angle(self) -> Degrees {
+  claim @checked_angle() == result
+
+  @checked_angle() else panic("the arc tangent of a sine that isn't negative is from 0° to 180°")
+}
+
+// This is never none, though only tests show that. Claims call it since it's known to return.
+pub fn Triangle.checked_angle(self) -> Degrees? {
+  claim never panics
+  claim terminates
+
   if @arm == 0 or @other_arm == 0 { return 0 }
 
   // Both are scaled by twice the product of the arms' lengths. Rounded sides can leave a straight
@@ -105,5 +115,5 @@ pub fn Triangle.angle(self) -> Degrees {
   cosine = i128(@arm + @other_arm - @opposite)
   sine_squared = max(4 * i128(@arm) * @other_arm - cosine * cosine, 0)
   degrees = F64(sine_squared).sqrt().atan2(F64(cosine)).to_degrees()
-  Quantity.from_float(degrees, :half_even) else panic("an angle is a finite number")
+  Degrees.of(try Quantity.from_float(degrees, :half_even))
 }

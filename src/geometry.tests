@@ -33,6 +33,10 @@ test "a measurement is the same from either end" (a: Point, b: Point, c: Point) 
   expect angle(a, b, c) == angle(c, b, a)
 }
 
+test "any three sides have an angle, even if they make no triangle" (sides: Triangle) {
+  expect sides.checked_angle() is not none
+}
+
 test "a point is read from three numbers" {
   expect json.decode<Point>("[1.5, -99999.123, 0.30000000000000004]")
     == Point { x: 1.5, y: -99_999.123, z: 0.3 }

@@ -69,7 +69,7 @@ proof fn moving_keeps_findings(
     first == second
   }
 
-  // Angles need no lemma, since their triangles are made of the distances themselves.
+  moving_keeps_angles(topology.angles, before, after, criteria.limits.angles)
   moving_keeps_bonds(topology.bonds, before, after, criteria.limits.bonds)
   moving_keeps_clashes(topology, before, after, criteria)
 }
@@ -82,6 +82,20 @@ proof fn moving_keeps_bonds(bonds: [Bond], before: [Point], after: [Point], limi
 
   if bonds.last() is some(last) {
     moving_keeps_bonds(bonds[..bonds.size - 1], before, after, limits)
+  }
+}
+
+proof fn moving_keeps_angles(angles: [Angle], before: [Point], after: [Point], limits: Limits) {
+  require keeps_distances(before, after)
+  require every angle in angles {
+    max(angle.first, max(angle.vertex, angle.last)) < before.size
+  }
+
+  claim angles.filter_map(angle => angle_finding(angle, before, limits))
+    == angles.filter_map(angle => angle_finding(angle, after, limits))
+
+  if angles.last() is some(last) {
+    moving_keeps_angles(angles[..angles.size - 1], before, after, limits)
   }
 }
 

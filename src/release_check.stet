@@ -1,18 +1,18 @@
 // The library's entry point: `check` judges a model against an institute's release criteria.
-part moving
+part faults, moving
 
 import ./bonding
 import ./clashes
 import ./criteria { Criteria, Kind, Limits, PerKind, Score }
-import ./distortions { check_bond }
-import ./finding { Finding }
+import ./distortions { angle_finding, check_bond, reports_angles, reports_bonds }
+import ./finding { Finding, count_at }
 import ./geometry { Point }
 import ./model { Model, Resolution }
 import ./ranking { Peer, Ranking }
 import ./rules
 import ./spots { Spot }
-import ./tables { Tables }
-import ./topology { Bond, Topology }
+import ./tables { Ideal, Tables }
+import ./topology { Angle, Bond, Topology, count_angle, ideal_angle }
 import ./verdict { Objection, Verdict }
 
 pub data Report {
@@ -31,6 +31,15 @@ pub spec fn Report.findings(self) -> [Finding] { spots.findings_in(@spots) }
 // Fails if the inputs contradict themselves, or if the tables don't cover the model.
 pub fn check(model: Model, tables: Tables, peers: [Peer], criteria: Criteria) -> Report {
   claim succeeds == rules.are_acceptable(model, tables, peers)
+
+  // Each distorted bond and angle is reported exactly once, against its own row of the tables.
+  claim if succeeds {
+    rules.has_the_bonds(result.findings(), model, tables, criteria)
+  }
+
+  claim if succeeds {
+    rules.has_the_angles(result.findings(), model, tables, criteria)
+  }
 
   // Each overlapping pair is reported exactly once, and no other pair is.
   claim if succeeds {
@@ -74,6 +83,9 @@ pub fn check(model: Model, tables: Tables, peers: [Peer], criteria: Criteria) ->
 
   findings = find_all(topology, model.positions(), criteria)
   report = assess(model.name, model.resolution, topology, findings, peers, criteria)
+  proof bonds_are_the_models(findings, model, tables, criteria, topology)
+  proof angles_are_the_models(findings, model, tables, criteria, topology)
+  proof order_is_ignored(findings, report.findings(), model, tables, criteria)
   prove every i: Size, j: Size {
     report.findings().count(found => found.kind == :clash and found.atoms == [i, j])
       == findings.count(found => found.kind == :clash and found.atoms == [i, j])
@@ -102,6 +114,8 @@ fn topology_of(model: Model, tables: Tables) -> Topology {
 // This is the only step that sees coordinates.
 fn find_all(topology: Topology, positions: [Point], criteria: Criteria) -> List<Finding> {
   require positions.size == topology.atoms.size
+  claim reports_bonds(result, topology.bonds, positions, criteria.limits.bonds)
+  claim reports_angles(result, topology.angles, positions, criteria.limits.angles)
   claim every i: Size, j: Size {
     result.count(found => found.kind == :clash and found.atoms == [i, j])
       == if clashes.is_clash(topology, positions, criteria, i, j) { 1 } else { 0 }

@@ -1,0 +1,87 @@
+// Proves that what's found in a model's topology is what the rules call for in the model itself.
+part of release_check
+
+proof fn bonds_are_the_models(
+  findings: [Finding],
+  model: Model,
+  tables: Tables,
+  criteria: Criteria,
+  topology: Topology,
+) {
+  require topology.describes(model.identities(), model.bonds, tables)
+  require reports_bonds(findings, topology.bonds, model.positions(), criteria.limits.bonds)
+  claim rules.has_the_bonds(findings, model, tables, criteria)
+}
+
+proof fn angles_are_the_models(
+  findings: [Finding],
+  model: Model,
+  tables: Tables,
+  criteria: Criteria,
+  topology: Topology,
+) {
+  require topology.describes(model.identities(), model.bonds, tables)
+  require reports_angles(findings, topology.angles, model.positions(), criteria.limits.angles)
+  claim rules.has_the_angles(findings, model, tables, criteria)
+
+  prove every i: Size, v: Size, j: Size {
+    count_at(findings, :angle, [i, v, j])
+      == Int(rules.is_distorted_angle(model, tables, criteria, i, v, j))
+  } by {
+    if ideal_angle(model.identities(), tables, i, v, j) is some(ideal) {
+      angle_is_judged_once(
+        topology.angles,
+        model.positions(),
+        criteria.limits.angles,
+        i,
+        v,
+        j,
+        ideal,
+      )
+    } else {
+      prove every angle in topology.angles {
+        not (angle.first == i and angle.vertex == v and angle.last == j)
+      }
+    }
+  }
+}
+
+proof fn order_is_ignored(
+  findings: [Finding],
+  reordered: [Finding],
+  model: Model,
+  tables: Tables,
+  criteria: Criteria,
+) {
+  require is_permutation(reordered, findings)
+  require rules.has_the_bonds(findings, model, tables, criteria)
+  require rules.has_the_angles(findings, model, tables, criteria)
+  claim rules.has_the_bonds(reordered, model, tables, criteria)
+  claim rules.has_the_angles(reordered, model, tables, criteria)
+}
+
+proof fn angle_is_judged_once(
+  angles: [Angle],
+  positions: [Point],
+  limits: Limits,
+  i: Size,
+  v: Size,
+  j: Size,
+  ideal: Ideal,
+) {
+  require every angle in angles {
+    if angle.first == i and angle.vertex == v and angle.last == j { angle.ideal == ideal }
+  }
+
+  claim angles.count(angle => {
+    angle.first == i
+      and angle.vertex == v
+      and angle.last == j
+      and distortions.is_distorted(distortions.angle_at(positions, i, v, j), angle.ideal, limits)
+  })
+    == if distortions.is_distorted(distortions.angle_at(positions, i, v, j), ideal, limits) {
+      count_angle(angles, i, v, j)
+    } else {
+      0
+    }
+}
