@@ -1,6 +1,6 @@
 // Finds the pairs of atoms that overlap.
 import ./criteria { Contacts, Criteria }
-import ./finding { Finding, is_flagged }
+import ./finding { Finding, count_at, is_flagged }
 import ./geometry { Point, Quantity, distance }
 import ./grid { Grid, Reach }
 import ./model { are_rivals }
@@ -10,7 +10,8 @@ import ./topology { Topology }
 // The indexes of two atoms, with the lower one first.
 pub type Pair = (Size, Size)
 
-// What a clash is. Claims compare the search with this, so it mustn't share the code below.
+// What a clash is in a topology. Claims compare the search with this, so it mustn't share the code
+// below. faults.stet proves that it's the same as `rules.is_clash` in the model.
 pub spec fn is_clash(
   topology: Topology,
   positions: [Point],
@@ -19,24 +20,47 @@ pub spec fn is_clash(
   j: Size,
 ) -> Bool {
   if not (i < j < positions.size) { return false }
-  a = topology.atom_types[i]
-  b = topology.atom_types[j]
-  is_hydrogen_bond = (a.is_donor and b.is_acceptor) or (b.is_donor and a.is_acceptor)
-  allowance = if is_hydrogen_bond { criteria.contacts.hydrogen_bond_allowance.units } else { 0 }
-  overlap = a.radius.units + b.radius.units - distance(positions[i], positions[j]).units
-  overlap - allowance >= criteria.limits.clashes.flag_at.units
+  overlap = contact_in(topology, criteria, i, j) - distance(positions[i], positions[j]).units
+  overlap >= criteria.limits.clashes.flag_at.units
     and not are_rivals(topology.atoms[i], topology.atoms[j])
     and not topology.bonding.has_chain(i, j, criteria.contacts.bonded_within)
+}
+
+// In thousandths.
+pub spec fn contact_in(topology: Topology, criteria: Criteria, i: Size, j: Size) -> Int {
+  a = topology.atom_types.get(i) else return 0
+  b = topology.atom_types.get(j) else return 0
+  is_hydrogen_bond = (a.is_donor and b.is_acceptor) or (b.is_donor and a.is_acceptor)
+  allowance = if is_hydrogen_bond { criteria.contacts.hydrogen_bond_allowance.units } else { 0 }
+  a.radius.units + b.radius.units - allowance
+}
+
+// The findings about clashes are those of the overlapping pairs, each with its own numbers.
+pub spec fn reports_clashes(
+  findings: [Finding],
+  topology: Topology,
+  positions: [Point],
+  criteria: Criteria,
+) -> Bool {
+  every i: Size, j: Size {
+    count_at(findings, :clash, [i, j]) == Int(is_clash(topology, positions, criteria, i, j))
+  }
+    and every found in findings {
+      if found.kind == :clash {
+        found.atoms is [i, j]
+          and i < j < positions.size
+          and found.measured == distance(positions[i], positions[j])
+          and found.expected.units == contact_in(topology, criteria, i, j)
+          and found.deviation.units == found.expected.units - found.measured.units
+      }
+    }
 }
 
 // One finding for each overlapping pair, in the order of their atoms.
 pub fn find_clashes(topology: Topology, positions: [Point], criteria: Criteria) -> List<Finding> {
   require positions.size == topology.atoms.size
   claim every found in result { found.kind == :clash }
-  claim every i: Size, j: Size {
-    result.count(found => found.atoms == [i, j])
-      == if is_clash(topology, positions, criteria, i, j) { 1 } else { 0 }
-  }
+  claim reports_clashes(result, topology, positions, criteria)
 
   clashing_pairs(topology, positions, criteria)
     .map(pair => describe(topology, positions, criteria.contacts, pair))

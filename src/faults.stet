@@ -46,6 +46,32 @@ proof fn angles_are_the_models(
   }
 }
 
+proof fn clashes_are_the_models(
+  findings: [Finding],
+  model: Model,
+  tables: Tables,
+  criteria: Criteria,
+  topology: Topology,
+) {
+  require topology.describes(model.identities(), model.bonds, tables)
+  require reports_clashes(findings, topology, model.positions(), criteria)
+  claim rules.has_the_clashes(findings, model, tables, criteria)
+
+  chains_are_the_models(model, topology.bonding, criteria.contacts.bonded_within)
+  prove every i in 0..model.atoms.size, j in 0..model.atoms.size {
+    rules.contact_at(model, tables, criteria, i, j) == clashes.contact_in(topology, criteria, i, j)
+  }
+}
+
+proof fn chains_are_the_models(model: Model, bonding: Bonding, steps: Int) {
+  require bonding.follows(model.identities(), model.bonds)
+  claim every from: Size, to: Size {
+    bonding.has_chain(from, to, steps) == rules.are_chained(model, from, to, steps)
+  }
+
+  if steps > 0 { chains_are_the_models(model, bonding, steps - 1) }
+}
+
 proof fn order_is_ignored(
   findings: [Finding],
   reordered: [Finding],
@@ -56,6 +82,8 @@ proof fn order_is_ignored(
   require is_permutation(reordered, findings)
   require rules.has_the_bonds(findings, model, tables, criteria)
   require rules.has_the_angles(findings, model, tables, criteria)
+  require rules.has_the_clashes(findings, model, tables, criteria)
+  claim rules.has_the_clashes(reordered, model, tables, criteria)
   claim rules.has_the_bonds(reordered, model, tables, criteria)
   claim rules.has_the_angles(reordered, model, tables, criteria)
 }

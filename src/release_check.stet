@@ -1,8 +1,8 @@
 // The library's entry point: `check` judges a model against an institute's release criteria.
 part faults, moving
 
-import ./bonding
-import ./clashes
+import ./bonding { Bonding }
+import ./clashes { reports_clashes }
 import ./criteria { Criteria, Kind, Limits, PerKind, Score }
 import ./distortions { angle_finding, check_bond, reports_angles, reports_bonds }
 import ./finding { Finding, count_at }
@@ -43,21 +43,14 @@ pub fn check(model: Model, tables: Tables, peers: [Peer], criteria: Criteria) ->
 
   // Each overlapping pair is reported exactly once, and no other pair is.
   claim if succeeds {
-    every i: Size, j: Size {
-      result.findings().count(found => found.kind == :clash and found.atoms == [i, j])
-        == if clashes.is_clash(topology_of(model, tables), model.positions(), criteria, i, j) {
-          1
-        } else {
-          0
-        }
-    }
+    rules.has_the_clashes(result.findings(), model, tables, criteria)
   }
 
   // Atoms that the model lists as bonded are never a clash, whatever the criteria are.
   claim if succeeds {
     every i in 0..model.atoms.size, j in 0..model.atoms.size {
       if bonding.is_listed(model.bonds, model.atoms[i].identity(), model.atoms[j].identity()) {
-        result.findings().count(found => found.kind == :clash and found.atoms == [i, j]) == 0
+        count_at(result.findings(), :clash, [i, j]) == 0
       }
     }
   }
@@ -72,23 +65,18 @@ pub fn check(model: Model, tables: Tables, peers: [Peer], criteria: Criteria) ->
 
   topology = topology_of(model, tables)
 
-  // A listed bond is a chain of one bond, and `bonded_within` is at least 1.
-  prove every i in 0..model.atoms.size, j in 0..model.atoms.size {
-    if bonding.is_listed(model.bonds, model.atoms[i].identity(), model.atoms[j].identity()) {
-      topology.bonding.partners[i].has(j)
-        and topology.bonding.has_chain(i, j, criteria.contacts.bonded_within)
-        and not clashes.is_clash(topology, model.positions(), criteria, i, j)
-    }
-  }
-
   findings = find_all(topology, model.positions(), criteria)
   report = assess(model.name, model.resolution, topology, findings, peers, criteria)
   proof bonds_are_the_models(findings, model, tables, criteria, topology)
   proof angles_are_the_models(findings, model, tables, criteria, topology)
+  proof clashes_are_the_models(findings, model, tables, criteria, topology)
   proof order_is_ignored(findings, report.findings(), model, tables, criteria)
-  prove every i: Size, j: Size {
-    report.findings().count(found => found.kind == :clash and found.atoms == [i, j])
-      == findings.count(found => found.kind == :clash and found.atoms == [i, j])
+
+  // A listed bond is a chain of one bond, and `bonded_within` is at least 1.
+  prove every i in 0..model.atoms.size, j in 0..model.atoms.size {
+    if bonding.is_listed(model.bonds, model.atoms[i].identity(), model.atoms[j].identity()) {
+      rules.are_chained(model, i, j, criteria.contacts.bonded_within)
+    }
   }
 
   report
@@ -116,10 +104,7 @@ fn find_all(topology: Topology, positions: [Point], criteria: Criteria) -> List<
   require positions.size == topology.atoms.size
   claim reports_bonds(result, topology.bonds, positions, criteria.limits.bonds)
   claim reports_angles(result, topology.angles, positions, criteria.limits.angles)
-  claim every i: Size, j: Size {
-    result.count(found => found.kind == :clash and found.atoms == [i, j])
-      == if clashes.is_clash(topology, positions, criteria, i, j) { 1 } else { 0 }
-  }
+  claim reports_clashes(result, topology, positions, criteria)
 
   distortions.distorted_bonds(topology.bonds, positions, criteria.limits.bonds)
     + distortions.distorted_angles(topology.angles, positions, criteria.limits.angles)

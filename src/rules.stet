@@ -1,11 +1,12 @@
 // What a report has to say, in terms of the inputs alone. The claims of `check` compare it with
 // these definitions, which are never run, and mustn't call the code that they judge.
+import ./bonding { is_listed }
 import ./criteria { Criteria }
 import ./distortions { angle_at, is_distorted, length_at, states }
 import ./finding { Finding, count_at }
-import ./model { Model }
+import ./model { Model, are_rivals }
 import ./ranking { Peer }
-import ./tables { Tables }
+import ./tables { Tables, type_in }
 import ./topology { ideal_angle, ideal_length, is_angle, is_bond }
 
 // Whether the inputs get a verdict. Neither the coordinates nor the criteria have a say in it.
@@ -72,6 +73,52 @@ pub spec fn has_the_angles(
         found.atoms is [i, v, j]
           and ideal_angle(model.identities(), tables, i, v, j) is some(ideal)
           and states(found, angle_at(model.positions(), i, v, j), ideal)
+      }
+    }
+}
+
+// Whether a chain of 1 to `steps` of the model's listed bonds leads from one atom to the other.
+pub spec fn are_chained(model: Model, from: Int, to: Int, steps: Int) -> Bool {
+  atoms = model.identities()
+  if steps <= 0 or not (0 <= from < atoms.size) { return false }
+  any next in 0..atoms.size {
+    is_listed(model.bonds, atoms[from], atoms[next])
+      and (next == to or are_chained(model, next, to, steps - 1))
+  }
+}
+
+// How close two atoms may come, in thousandths, by their own rows of the tables.
+pub spec fn contact_at(model: Model, tables: Tables, criteria: Criteria, i: Int, j: Int) -> Int? {
+  a = try type_in(tables.atom_types, (try model.atoms.get(i)).atom_type)
+  b = try type_in(tables.atom_types, (try model.atoms.get(j)).atom_type)
+  is_hydrogen_bond = (a.is_donor and b.is_acceptor) or (b.is_donor and a.is_acceptor)
+  allowance = if is_hydrogen_bond { criteria.contacts.hydrogen_bond_allowance.units } else { 0 }
+  a.radius.units + b.radius.units - allowance
+}
+
+pub spec fn is_clash(model: Model, tables: Tables, criteria: Criteria, i: Int, j: Int) -> Bool {
+  0 <= i < j < model.atoms.size
+    and contact_at(model, tables, criteria, i, j) is some(contact)
+    and contact - length_at(model.positions(), i, j).units >= criteria.limits.clashes.flag_at.units
+    and not are_rivals(model.identities()[i], model.identities()[j])
+    and not are_chained(model, i, j, criteria.contacts.bonded_within)
+}
+
+pub spec fn has_the_clashes(
+  findings: [Finding],
+  model: Model,
+  tables: Tables,
+  criteria: Criteria,
+) -> Bool {
+  every i: Size, j: Size {
+    count_at(findings, :clash, [i, j]) == Int(is_clash(model, tables, criteria, i, j))
+  }
+    and every found in findings {
+      if found.kind == :clash {
+        found.atoms is [i, j]
+          and found.measured == length_at(model.positions(), i, j)
+          and contact_at(model, tables, criteria, i, j) == found.expected.units
+          and found.deviation.units == found.expected.units - found.measured.units
       }
     }
 }
