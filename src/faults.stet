@@ -113,3 +113,81 @@ proof fn angle_is_judged_once(
       0
     }
 }
+
+proof fn bonds_are_all_counted(model: Model, tables: Tables, topology: Topology) {
+  require topology.describes(model.identities(), model.bonds, tables)
+  claim topology.bonds.size == rules.bond_count(model)
+
+  (bonds, size) = (topology.bonds, model.atoms.size)
+  count_by_index(bonds, size, _ => true, bond => bond.first)
+  prove every i in 0..size {
+    bonds.count(bond => bond.first == i) == rules.bonds_from(model, i)
+  } by {
+    count_by_index(bonds, size, bond => bond.first == i, bond => bond.second)
+  }
+}
+
+proof fn angles_are_all_counted(model: Model, tables: Tables, topology: Topology) {
+  require topology.describes(model.identities(), model.bonds, tables)
+  claim topology.angles.size == rules.angle_count(model)
+
+  (angles, size) = (topology.angles, model.atoms.size)
+  count_by_index(angles, size, _ => true, angle => angle.first)
+  prove every i in 0..size {
+    angles.count(angle => angle.first == i)
+      == range_list(0, size).sum(v => rules.angles_from(model, i, v))
+  } by {
+    count_by_index(angles, size, angle => angle.first == i, angle => angle.vertex)
+    prove every v in 0..size {
+      angles.count(angle => angle.first == i and angle.vertex == v)
+        == rules.angles_from(model, i, v)
+    } by {
+      corners_are_all_counted(model, angles, i, v)
+    }
+  }
+}
+
+proof fn corners_are_all_counted(model: Model, angles: [Angle], i: Size, v: Size) {
+  require every angle in angles { angle.last < model.atoms.size }
+  require every j: Size {
+    count_angle(angles, i, v, j) == Int(is_angle(model.identities(), model.bonds, i, v, j))
+  }
+
+  claim angles.count(angle => angle.first == i and angle.vertex == v)
+    == rules.angles_from(model, i, v)
+
+  count_by_index(
+    angles,
+    model.atoms.size,
+    angle => angle.first == i and angle.vertex == v,
+    angle => angle.last,
+  )
+  sum_same(
+    range_list(0, model.atoms.size),
+    j => count_angle(angles, i, v, j),
+    j => Int(is_angle(model.identities(), model.bonds, i, v, j)),
+  )
+}
+
+// A count can be split up by an index that each item has.
+proof fn count_by_index<T: Exact>(
+  items: [T],
+  size: Int,
+  passes: fn(T) -> Bool,
+  index: fn(T) -> Int,
+) {
+  require every item in items { 0 <= index(item) < size }
+  claim items.count(passes)
+    == range_list(0, size).sum(i => items.count(item => passes(item) and index(item) == i))
+
+  if items.last() is some(last) {
+    rest = items[..items.size - 1]
+    count_by_index(rest, size, passes, index)
+    sum_differs_at(
+      range_list(0, size),
+      index(last),
+      i => items.count(item => passes(item) and index(item) == i),
+      i => rest.count(item => passes(item) and index(item) == i),
+    )
+  }
+}

@@ -22,27 +22,53 @@ pub RepeatedPeer is Shown {
   fn text(self) -> Text { "two peers are named {@name}" }
 }
 
+// Whether this is the findings per 1,000 that were checked, rounded up to two places.
+pub spec fn is_score(score: Score, finding_count: Int, checked_count: Int) -> Bool {
+  if finding_count == 0 { return score == 0 }
+  (score.units - 1) * checked_count < 100_000 * finding_count <= score.units * checked_count
+}
+
 // This rounds up, so any finding shows in the score, and rounding never brings it under a limit.
 pub fn score(finding_count: Size, checked_count: Size) -> Score {
   require checked_count > 0 or finding_count == 0
   claim (result == 0) == (finding_count == 0)
-  claim result.units * checked_count >= 100_000 * finding_count
+  claim is_score(result, finding_count, checked_count)
 
   if finding_count == 0 { return 0 }
   Hundredths.units((100_000 * finding_count).ceil_div(checked_count))
 }
 
-// How many peers are within the window, leaving out an earlier entry for the model itself.
-pub spec fn count_comparable(
+// The peers that are within the window, leaving out an earlier entry for the model itself.
+pub spec fn comparable_peers(
   peers: [Peer],
   name: Str,
   resolution: Resolution,
   comparison: Comparison,
-) -> Int {
+) -> [Peer] {
   window = comparison.resolution_window.units
-  peers.count(
+  peers.filter(
     peer => peer.name != name and -window <= peer.resolution.units - resolution.units <= window
   )
+}
+
+// There are ranks exactly when enough models are comparable, and each is true to their scores.
+pub spec fn is_ranking(
+  ranking: Ranking,
+  scores: PerKind<Score>,
+  comparable: [Peer],
+  min_peers: Int,
+) -> Bool {
+  ranking.comparable_count == comparable.size
+    and (ranking.ranks is none) == (comparable.size < min_peers or comparable.size == 0)
+    and if ranking.ranks is some(ranks) {
+      every kind: Kind { is_rank(ranks.get(kind), scores.get(kind), kind, comparable) }
+    }
+}
+
+pub spec fn is_rank(rank: Rank, score: Score, kind: Kind, peers: [Peer]) -> Bool {
+  no_better = peers.count(peer => peer.scores.get(kind) >= score)
+  rank.place == 1 + peers.size - no_better
+    and rank.percentile * peers.size <= 100 * no_better < (rank.percentile + 1) * peers.size
 }
 
 pub spec fn has_repeats(peers: [Peer]) -> Bool {
@@ -57,10 +83,13 @@ pub fn rank_model(
   peers: [Peer],
   comparison: Comparison,
 ) -> Ranking {
-  spec count = count_comparable(peers, name, resolution, comparison)
-  claim if succeeds { result.comparable_count == count }
   claim if succeeds {
-    (result.ranks is none) == (count < comparison.min_peers or count == 0)
+    is_ranking(
+      result,
+      scores,
+      comparable_peers(peers, name, resolution, comparison),
+      comparison.min_peers,
+    )
   }
 
   claim fails == has_repeats(peers)
@@ -100,6 +129,7 @@ fn refuse_repeats(peers: [Peer]) {
 
 fn rank(score: Score, kind: Kind, peers: [Peer]) -> Rank {
   require not peers.is_empty()
+  claim is_rank(result, score, kind, peers)
   claim if score == 0 { result == Rank { place: 1, percentile: 100 } }
 
   better = peers.count(peer => peer.scores.get(kind) < score)

@@ -12,7 +12,7 @@ import ./ranking { Peer, Ranking }
 import ./rules
 import ./spots { Spot }
 import ./tables { Ideal, Tables }
-import ./topology { Angle, Bond, Topology, count_angle, ideal_angle }
+import ./topology { Angle, Bond, Topology, count_angle, ideal_angle, is_angle }
 import ./verdict { Objection, Verdict }
 
 pub data Report {
@@ -55,10 +55,18 @@ pub fn check(model: Model, tables: Tables, peers: [Peer], criteria: Criteria) ->
     }
   }
 
-  // Too few comparable models give no ranking.
+  // Too few comparable models give no ranking, and enough give true places and percentiles.
   claim if succeeds {
-    count = ranking.count_comparable(peers, model.name, model.resolution, criteria.comparison)
-    (result.ranking.ranks is none) == (count < criteria.comparison.min_peers or count == 0)
+    comparable = ranking.comparable_peers(peers, model.name, model.resolution, criteria.comparison)
+    ranking.is_ranking(result.ranking, result.scores, comparable, criteria.comparison.min_peers)
+  }
+
+  // Each score is the findings per 1,000 of all that the model has.
+  claim if succeeds { has_true_scores(result) }
+  claim if succeeds {
+    result.checked.bonds == rules.bond_count(model)
+      and result.checked.angles == rules.angle_count(model)
+      and result.checked.clashes == model.atoms.size
   }
 
   claim if succeeds { is_fair(result, criteria) }
@@ -70,6 +78,8 @@ pub fn check(model: Model, tables: Tables, peers: [Peer], criteria: Criteria) ->
   proof bonds_are_the_models(findings, model, tables, criteria, topology)
   proof angles_are_the_models(findings, model, tables, criteria, topology)
   proof clashes_are_the_models(findings, model, tables, criteria, topology)
+  proof bonds_are_all_counted(model, tables, topology)
+  proof angles_are_all_counted(model, tables, topology)
   proof order_is_ignored(findings, report.findings(), model, tables, criteria)
 
   // A listed bond is a chain of one bond, and `bonded_within` is at least 1.
@@ -80,6 +90,12 @@ pub fn check(model: Model, tables: Tables, peers: [Peer], criteria: Criteria) ->
   }
 
   report
+}
+
+spec fn has_true_scores(report: Report) -> Bool {
+  every kind: Kind {
+    ranking.is_score(report.scores.get(kind), report.found.get(kind), report.checked.get(kind))
+  }
 }
 
 // The counts match the spots. A model is released outright exactly when nothing was found, and a
@@ -122,9 +138,16 @@ fn assess(
   claim fails == ranking.has_repeats(peers)
   claim if succeeds { is_permutation(result.findings(), findings) }
   claim if succeeds { is_fair(result, criteria) }
+  claim if succeeds { has_true_scores(result) }
   claim if succeeds {
-    count = ranking.count_comparable(peers, name, resolution, criteria.comparison)
-    (result.ranking.ranks is none) == (count < criteria.comparison.min_peers or count == 0)
+    result.checked.bonds == topology.bonds.size
+      and result.checked.angles == topology.angles.size
+      and result.checked.clashes == topology.atoms.size
+  }
+
+  claim if succeeds {
+    comparable = ranking.comparable_peers(peers, name, resolution, criteria.comparison)
+    ranking.is_ranking(result.ranking, result.scores, comparable, criteria.comparison.min_peers)
   }
 
   checked: PerKind<Size> = PerKind {

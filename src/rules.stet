@@ -14,6 +14,25 @@ pub spec fn are_acceptable(model: Model, tables: Tables, peers: [Peer]) -> Bool 
   topology.fit_together(model.identities(), model.bonds, tables) and not ranking.has_repeats(peers)
 }
 
+// How many bonds and angles the model has.
+pub spec fn bond_count(model: Model) -> Int {
+  range_list(0, model.atoms.size).sum(i => bonds_from(model, i))
+}
+
+pub spec fn angle_count(model: Model) -> Int {
+  indexes = range_list(0, model.atoms.size)
+  indexes.sum(i => indexes.sum(vertex => angles_from(model, i, vertex)))
+}
+
+pub spec fn bonds_from(model: Model, i: Int) -> Int {
+  range_list(0, model.atoms.size).sum(j => Int(is_bond(model.identities(), model.bonds, i, j)))
+}
+
+pub spec fn angles_from(model: Model, i: Int, vertex: Int) -> Int {
+  range_list(0, model.atoms.size)
+    .sum(j => Int(is_angle(model.identities(), model.bonds, i, vertex, j)))
+}
+
 pub spec fn is_distorted_bond(
   model: Model,
   tables: Tables,
