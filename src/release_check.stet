@@ -71,6 +71,11 @@ pub fn check(model: Model, tables: Tables, peers: [Peer], criteria: Criteria) ->
 
   claim if succeeds { is_fair(result, criteria) }
 
+  // A model has to be revised exactly when there's a reason, and the report gives every true one.
+  claim if succeeds { has_true_reasons(result, criteria) }
+
+  claim if succeeds { has_ordered_spots(result, criteria) }
+
   topology = topology_of(model, tables)
 
   findings = find_all(topology, model.positions(), criteria)
@@ -111,6 +116,29 @@ spec fn is_fair(report: Report, criteria: Criteria) -> Bool {
     }
 }
 
+spec fn has_true_reasons(report: Report, criteria: Criteria) -> Bool {
+  (report.verdict == :revise) == (report.objections.size > 0) and every objection: Objection {
+    report.objections.has(objection) == applies(objection, report, criteria)
+  }
+}
+
+spec fn applies(objection: Objection, report: Report, criteria: Criteria) -> Bool {
+  match objection {
+    :severe_finding(kind) => any found in report.findings() {
+      found.kind == kind and found.deviation >= criteria.limits.get(kind).severe_at
+    }
+    :score_too_high(kind) => report.scores.get(kind) > criteria.limits.get(kind).max_score
+    :rank_too_low(kind) => report.ranking.ranks is some(ranks)
+      and ranks.get(kind).percentile < criteria.limits.get(kind).min_percentile
+  }
+}
+
+// The most important spot comes first, and none is empty.
+spec fn has_ordered_spots(report: Report, criteria: Criteria) -> Bool {
+  spots.are_in_order(report.spots, criteria.limits)
+    and every spot in report.spots { spot.findings.size > 0 }
+}
+
 fn topology_of(model: Model, tables: Tables) -> Topology {
   Topology.of(model.identities(), model.bonds, tables)
 }
@@ -138,6 +166,8 @@ fn assess(
   claim fails == ranking.has_repeats(peers)
   claim if succeeds { is_permutation(result.findings(), findings) }
   claim if succeeds { is_fair(result, criteria) }
+  claim if succeeds { has_true_reasons(result, criteria) }
+  claim if succeeds { has_ordered_spots(result, criteria) }
   claim if succeeds { has_true_scores(result) }
   claim if succeeds {
     result.checked.bonds == topology.bonds.size
