@@ -1,5 +1,5 @@
 // The library's entry point: `check` judges a model against an institute's release criteria.
-part faults, moving
+part faults, harms, moving
 
 import ./bonding { Bonding }
 import ./clashes { reports_clashes }
@@ -11,7 +11,7 @@ import ./model { Model, Resolution }
 import ./ranking { Peer, Ranking }
 import ./rules
 import ./spots { Spot }
-import ./tables { Ideal, Tables }
+import ./tables { AngleRow, AtomType, Ideal, LengthRow, Tables, type_in }
 import ./topology { Angle, Bond, Topology, count_angle, ideal_angle, is_angle }
 import ./verdict { Objection, Verdict }
 
