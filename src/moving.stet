@@ -57,6 +57,19 @@ pub proof fn shifting_keeps_distances(before: [Point], after: [Point], x: Int, y
   claim keeps_distances(before, after)
 }
 
+// So is any turn that needs no rounding, with or without a shift.
+pub proof fn exact_turning_keeps_distances(before: [Point], after: [Point], move: Move) {
+  require before.size == after.size, move.is_rigid()
+  require every i, point in before { move.takes(point, after[i], slack: 0) }
+  claim keeps_distances(before, after)
+
+  prove every i in 0..before.size, j in 0..before.size {
+    geometry.squared_distance(before[i], before[j]) == geometry.squared_distance(after[i], after[j])
+  } by {
+    turns.exact_move_keeps_distance(move, before[i], before[j], after[i], after[j])
+  }
+}
+
 proof fn moving_keeps_findings(
   topology: Topology,
   before: [Point],

@@ -13,6 +13,7 @@ import ./rules
 import ./spots { Spot }
 import ./tables { AngleRow, AtomType, Ideal, LengthRow, Tables, type_in }
 import ./topology { Angle, Bond, Topology, count_angle, ideal_angle, is_angle }
+import ./turns { Move }
 import ./verdict { Objection, Verdict }
 
 pub data Report {
