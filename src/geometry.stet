@@ -84,6 +84,18 @@ pub proof fn no_axis_exceeds_distance(a: Point, b: Point, thousandths: Int) {
   prove squared_distance(a, b) <= thousandths * thousandths + thousandths
 }
 
+// A loose form of the triangle inequality, which needs no square roots. The 2 covers rounding.
+pub proof fn two_steps_are_bounded(a: Point, b: Point, c: Point) {
+  claim squared_distance(a, c) <= 2 * squared_distance(a, b) + 2 * squared_distance(b, c) + 2
+
+  square_of_sum(a.x.units - b.x.units, b.x.units - c.x.units)
+  square_of_sum(a.y.units - b.y.units, b.y.units - c.y.units)
+  square_of_sum(a.z.units - b.z.units, b.z.units - c.z.units)
+  prove exact_square(a, c) <= 2 * exact_square(a, b) + 2 * exact_square(b, c)
+}
+
+proof fn square_of_sum(a: Int, b: Int) { claim (a + b) * (a + b) <= 2 * a * a + 2 * b * b }
+
 // The squares of a triangle's sides. The two arms meet at its vertex.
 pub data Triangle { arm: SquaredDistance, other_arm: SquaredDistance, opposite: SquaredDistance }
 

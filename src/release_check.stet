@@ -12,7 +12,7 @@ import ./ranking { Peer, Ranking }
 import ./rules
 import ./spots { Spot }
 import ./tables { AngleRow, AtomType, Ideal, LengthRow, Tables, type_in }
-import ./topology { Angle, Bond, Topology, count_angle, ideal_angle, is_angle }
+import ./topology { Angle, Bond, Topology, count_angle, count_bond, ideal_angle, is_angle }
 import ./turns { Move }
 import ./verdict { Objection, Verdict }
 
