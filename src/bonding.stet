@@ -57,6 +57,7 @@ pub spec fn joins_two_atoms(atoms: [Identity], bond: SerialPair) -> Bool {
 // A bond that's listed twice, as it often is from each end, is one bond.
 pub fn Bonding.of(atoms: [Identity], bonds: [SerialPair]) -> Bonding {
   claim succeeds == makes_sense(atoms, bonds)
+  claim if succeeds { atoms.size < 1 << 32 }
   claim if succeeds { result.follows(atoms, bonds) }
 
   indexes = index_by_serial(atoms)
@@ -85,6 +86,7 @@ pub fn Bonding.of(atoms: [Identity], bonds: [SerialPair]) -> Bonding {
 
 fn index_by_serial(atoms: [Identity]) -> Map<Int, Size> {
   claim succeeds == has_distinct_serials(atoms)
+  claim if succeeds { atoms.size < 1 << 32 }  // A Map holds no more.
   claim if succeeds {
     every i, atom in atoms { result.get(atom.serial) == i }
   }
@@ -95,6 +97,7 @@ fn index_by_serial(atoms: [Identity]) -> Map<Int, Size> {
 
   var indexes = Map<Int, Size>()
   for index, atom in atoms {
+    invariant indexes.size == index
     invariant every i in 0..index { indexes.get(atoms[i].serial) == i }
     invariant every serial, i in indexes { i < index and atoms[i].serial == serial }
 
@@ -122,6 +125,8 @@ pub spec fn Bonding.has_chain(self, from: Int, to: Int, steps: Int) -> Bool {
 }
 
 pub fn Bonding.are_within(self, from: Size, to: Size, steps: Size) -> Bool {
+  proved require from < @partners.size
+  claim never panics except ["deep recursion"]
   claim result == @has_chain(from, to, steps)
 
   if steps == 0 { return false }

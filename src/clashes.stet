@@ -59,6 +59,7 @@ pub spec fn reports_clashes(
 // One finding for each overlapping pair, in the order of their atoms.
 pub fn find_clashes(topology: Topology, positions: [Point], criteria: Criteria) -> List<Finding> {
   require positions.size == topology.atoms.size
+  claim never panics except ["deep recursion"]
   claim every found in result { found.kind == :clash }
   claim reports_clashes(result, topology, positions, criteria)
 
@@ -68,6 +69,7 @@ pub fn find_clashes(topology: Topology, positions: [Point], criteria: Criteria) 
 
 pub fn clashing_pairs(topology: Topology, positions: [Point], criteria: Criteria) -> List<Pair> {
   require positions.size == topology.atoms.size
+  claim never panics except ["deep recursion"]
   claim every pair: Pair {
     result.has(pair) == is_clash(topology, positions, criteria, pair.0, pair.1)
   }

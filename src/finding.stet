@@ -18,6 +18,13 @@ pub spec fn count_at(findings: [Finding], kind: Kind, atoms: [Size]) -> Int {
   findings.count(found => found.kind == kind and found.atoms == atoms)
 }
 
+// Each finding names at least one atom, and only atoms that the model has.
+pub spec fn name_real_atoms(findings: [Finding], atom_count: Int) -> Bool {
+  every found in findings {
+    found.atoms.size > 0 and every atom in found.atoms { atom < atom_count }
+  }
+}
+
 pub fn is_flagged(deviation: Quantity, limits: Limits) -> Bool { deviation >= limits.flag_at }
 
 pub fn Finding.is_severe(self, limits: PerKind<Limits>) -> Bool {
@@ -27,5 +34,7 @@ pub fn Finding.is_severe(self, limits: PerKind<Limits>) -> Bool {
 // How many times over the finding reaches its threshold, in thousandths. That puts bonds, angles
 // and clashes on one scale.
 pub fn Finding.weight(self, limits: PerKind<Limits>) -> i128 {
+  claim 0 <= result <= 1 << 73
+
   1000 * i128(@deviation.units) / limits.get(@kind).flag_at.units
 }

@@ -5,7 +5,7 @@ import ./bonding { Bonding }
 import ./clashes { reports_clashes }
 import ./criteria { Criteria, Kind, Limits, PerKind, Score }
 import ./distortions { angle_finding, check_bond, reports_angles, reports_bonds }
-import ./finding { Finding, count_at }
+import ./finding { Finding, count_at, name_real_atoms }
 import ./geometry { Point }
 import ./model { Model, Resolution }
 import ./ranking { Peer, Ranking }
@@ -31,6 +31,11 @@ pub spec fn Report.findings(self) -> [Finding] { spots.findings_in(@spots) }
 
 // Fails if the inputs contradict themselves, or if the tables don't cover the model.
 pub fn check(model: Model, tables: Tables, peers: [Peer], criteria: Criteria) -> Report {
+  // Acceptable inputs get a verdict. What's excepted can't really happen: a recursion that's at
+  // most 4 deep running out of stack, an angle outside 0° to 180°, and a score of 92 trillion
+  // findings.
+  claim never panics except ["deep recursion", geometry.Triangle.angle, ranking.score]
+  claim terminates
   claim succeeds == rules.are_acceptable(model, tables, peers)
 
   // Each distorted bond and angle is reported exactly once, against its own row of the tables.
@@ -147,6 +152,7 @@ fn topology_of(model: Model, tables: Tables) -> Topology {
 // This is the only step that sees coordinates.
 fn find_all(topology: Topology, positions: [Point], criteria: Criteria) -> List<Finding> {
   require positions.size == topology.atoms.size
+  claim name_real_atoms(result, topology.atoms.size)
   claim reports_bonds(result, topology.bonds, positions, criteria.limits.bonds)
   claim reports_angles(result, topology.angles, positions, criteria.limits.angles)
   claim reports_clashes(result, topology, positions, criteria)
@@ -164,6 +170,13 @@ fn assess(
   peers: [Peer],
   criteria: Criteria,
 ) -> Report {
+  proved require name_real_atoms(findings, topology.atoms.size)
+  proved require every found in findings {
+    (found.kind != :bond or topology.bonds.size > 0)
+      and (found.kind != :angle or topology.angles.size > 0)
+  }
+
+  claim never panics except [ranking.score]
   claim fails == ranking.has_repeats(peers)
   claim if succeeds { is_permutation(result.findings(), findings) }
   claim if succeeds { is_fair(result, criteria) }

@@ -2,7 +2,7 @@
 // residue, or if a chain of findings links them that way.
 import graph { UnionFind }
 import ./criteria { Limits, PerKind }
-import ./finding { Finding }
+import ./finding { Finding, name_real_atoms }
 import ./model { Identity, Residue }
 
 pub data Spot {
@@ -38,9 +38,17 @@ pub spec fn are_in_order(spots: [Spot], limits: PerKind<Limits>) -> Bool {
 }
 
 fn importance(findings: [Finding], limits: PerKind<Limits>) -> (Int, i128) {
+  claim never panics
   claim result.0 == severe_count(findings, limits) and result.1 == total_weight(findings, limits)
 
-  (findings.count(found => found.is_severe(limits)), findings.sum(found => found.weight(limits)))
+  var weight: i128 = 0
+  for at, found in findings {
+    invariant weight == total_weight(findings[..at], limits) and 0 <= weight <= at * (1 << 73)
+
+    weight += found.weight(limits)
+  }
+
+  (findings.count(found => found.is_severe(limits)), weight)
 }
 
 fn highest_first(findings: [Finding], limits: PerKind<Limits>) -> (Int, i128) {
@@ -50,6 +58,8 @@ fn highest_first(findings: [Finding], limits: PerKind<Limits>) -> (Int, i128) {
 
 // Spots of equal importance keep the order of their first findings.
 pub fn find_spots(findings: [Finding], atoms: [Identity], limits: PerKind<Limits>) -> List<Spot> {
+  proved require name_real_atoms(findings, atoms.size), atoms.size < 1 << 32
+  claim never panics
   claim is_permutation(findings_in(result), findings)
   claim every spot in result { not spot.findings.is_empty() }
   claim are_in_order(result, limits)
@@ -78,6 +88,12 @@ fn by_importance(spots: [Spot], limits: PerKind<Limits>) -> List<Spot> {
 }
 
 fn group_by_label(findings: [Finding], labels: [Size]) -> List<List<Finding>> {
+  proved require name_real_atoms(findings, labels.size)
+  claim never panics
+  claim every group in result {
+    every found in group { findings.has(found) }
+  }
+
   claim every found: Finding {
     result.sum(group => group.count_of(found)) == findings.count_of(found)
   }
@@ -91,6 +107,9 @@ fn group_by_label(findings: [Finding], labels: [Size]) -> List<List<Finding>> {
     }
 
     invariant every _, group in groups { not group.is_empty() }
+    invariant every _, group in groups {
+      every other in group { findings.has(other) }
+    }
 
     groups.get_or_insert(labels[found.atoms[0]], []).push(found)
   }
@@ -100,9 +119,17 @@ fn group_by_label(findings: [Finding], labels: [Size]) -> List<List<Finding>> {
 
 // Returns a label for each atom. Among the findings' atoms, those of one spot share a label.
 fn link_residues(findings: [Finding], atoms: [Identity]) -> List<Size> {
+  proved require name_real_atoms(findings, atoms.size), atoms.size < 1 << 32
+  claim never panics
+  claim result.size == atoms.size
+
   var regions = UnionFind.new(), first_seen = Map<Residue, Size>()
   for found in findings {
+    invariant every _, seen in first_seen { seen < atoms.size }
+
     for atom in found.atoms {
+      invariant every _, seen in first_seen { seen < atoms.size }
+
       _ = regions.union(atom, found.atoms[0])
       _ = regions.union(atom, first_seen.get_or_insert(atoms[atom].residue, atom))
     }
@@ -112,10 +139,14 @@ fn link_residues(findings: [Finding], atoms: [Identity]) -> List<Size> {
 }
 
 fn spot_of(findings: [Finding], atoms: [Identity], limits: PerKind<Limits>) -> Spot {
+  proved require name_real_atoms(findings, atoms.size)
+  claim never panics
   claim result.findings.size == findings.size
   claim every found: Finding { result.findings.count_of(found) == findings.count_of(found) }
 
-  involved = findings.flat_map(found => found.atoms).sorted()
+  named = findings.flat_map(found => found.atoms)
+  prove every atom in named { atom < atoms.size }
+  involved = named.sorted()
   Spot {
     residues: Set.of(involved.map(atom => atoms[atom].residue)).keys(),
     findings: findings.sorted_by(found => highest_first([found], limits)),

@@ -15,6 +15,7 @@ pub type Topology {
   pub readonly angles: List<Angle>,
 }
   claim @atom_types.size == @atoms.size and @bonding.partners.size == @atoms.size
+  claim @atoms.size < 1 << 32
   claim every bond in @bonds { max(bond.first, bond.second) < @atoms.size }
   claim every angle in @angles {
     max(angle.first, max(angle.vertex, angle.last)) < @atoms.size
