@@ -81,6 +81,7 @@ pub fn check(model: Model, tables: Tables, peers: [Peer], criteria: Criteria) ->
   claim if succeeds { has_true_reasons(result, criteria) }
 
   claim if succeeds { has_ordered_spots(result, criteria) }
+  claim if succeeds { spots.are_apart(result.spots, model.identities()) }
 
   topology = topology_of(model, tables)
 
@@ -182,6 +183,7 @@ fn assess(
   claim if succeeds { is_fair(result, criteria) }
   claim if succeeds { has_true_reasons(result, criteria) }
   claim if succeeds { has_ordered_spots(result, criteria) }
+  claim if succeeds { spots.are_apart(result.spots, topology.atoms) }
   claim if succeeds { has_true_scores(result) }
   claim if succeeds {
     result.checked.bonds == topology.bonds.size

@@ -37,6 +37,24 @@ pub spec fn are_in_order(spots: [Spot], limits: PerKind<Limits>) -> Bool {
   }
 }
 
+// Whether some finding of each list involves the same residue.
+pub spec fn share_a_residue(these: [Finding], those: [Finding], atoms: [Identity]) -> Bool {
+  any one in these, other in those { are_linked(one, other, atoms) }
+}
+
+pub spec fn are_linked(one: Finding, other: Finding, atoms: [Identity]) -> Bool {
+  any a in one.atoms, b in other.atoms {
+    max(a, b) < atoms.size and atoms[a].residue == atoms[b].residue
+  }
+}
+
+// One region is never split between two spots.
+pub spec fn are_apart(spots: [Spot], atoms: [Identity]) -> Bool {
+  every i in 0..spots.size, j in 0..spots.size {
+    i == j or not share_a_residue(spots[i].findings, spots[j].findings, atoms)
+  }
+}
+
 fn importance(findings: [Finding], limits: PerKind<Limits>) -> (Int, i128) {
   claim never panics
   claim result.0 == severe_count(findings, limits) and result.1 == total_weight(findings, limits)
@@ -63,6 +81,7 @@ pub fn find_spots(findings: [Finding], atoms: [Identity], limits: PerKind<Limits
   claim is_permutation(findings_in(result), findings)
   claim every spot in result { not spot.findings.is_empty() }
   claim are_in_order(result, limits)
+  claim are_apart(result, atoms)
 
   groups = group_by_label(findings, link_residues(findings, atoms))
   spots = groups.map(group => spot_of(group, atoms, limits))
@@ -70,7 +89,17 @@ pub fn find_spots(findings: [Finding], atoms: [Identity], limits: PerKind<Limits
     spots.sum(spot => spot.findings.count_of(found)) == groups.sum(group => group.count_of(found))
   }
 
+  prove every i in 0..groups.size, j in 0..groups.size {
+    i == j or not share_a_residue(groups[i], groups[j], atoms)
+  }
+
+  prove are_apart(spots, atoms)
   ordered = by_importance(spots, limits)
+  proof permutation_all_pairs(
+    spots,
+    ordered,
+    (a, b) => not share_a_residue(a.findings, b.findings, atoms),
+  )
   prove every found: Finding {
     findings_in(ordered).count_of(found) == findings.count_of(found)
   } by {
@@ -87,6 +116,8 @@ fn by_importance(spots: [Spot], limits: PerKind<Limits>) -> List<Spot> {
   spots.sorted_by(spot => highest_first(spot.findings, limits))
 }
 
+spec fn label_of(found: Finding, labels: [Size]) -> Size? { labels.get(try found.atoms.first()) }
+
 fn group_by_label(findings: [Finding], labels: [Size]) -> List<List<Finding>> {
   proved require name_real_atoms(findings, labels.size)
   claim never panics
@@ -99,6 +130,11 @@ fn group_by_label(findings: [Finding], labels: [Size]) -> List<List<Finding>> {
   }
 
   claim every group in result { not group.is_empty() }
+  claim every i in 0..result.size, j in 0..result.size {
+    i == j or every one in result[i], other in result[j] {
+      label_of(one, labels) != label_of(other, labels)
+    }
+  }
 
   var groups = Map<Size, List<Finding>>()
   for at, found in findings {
@@ -107,6 +143,10 @@ fn group_by_label(findings: [Finding], labels: [Size]) -> List<List<Finding>> {
     }
 
     invariant every _, group in groups { not group.is_empty() }
+    invariant every label, group in groups {
+      every other in group { label_of(other, labels) == label }
+    }
+
     invariant every _, group in groups {
       every other in group { findings.has(other) }
     }
@@ -122,13 +162,29 @@ fn link_residues(findings: [Finding], atoms: [Identity]) -> List<Size> {
   proved require name_real_atoms(findings, atoms.size), atoms.size < 1 << 32
   claim never panics
   claim result.size == atoms.size
+  claim every one in findings, other in findings {
+    if are_linked(one, other, atoms) { label_of(one, result) == label_of(other, result) }
+  }
 
   var regions = UnionFind.new(), first_seen = Map<Residue, Size>()
-  for found in findings {
+  for at, found in findings {
     invariant every _, seen in first_seen { seen < atoms.size }
+    invariant every done in findings[..at], atom in done.atoms {
+      first_seen.get(atoms[atom].residue) is some(seen)
+        and regions.smallest_in_set(seen) == regions.smallest_in_set(done.atoms[0])
+    }
 
-    for atom in found.atoms {
+    for step, atom in found.atoms {
       invariant every _, seen in first_seen { seen < atoms.size }
+      invariant every done in findings[..at], other in done.atoms {
+        first_seen.get(atoms[other].residue) is some(seen)
+          and regions.smallest_in_set(seen) == regions.smallest_in_set(done.atoms[0])
+      }
+
+      invariant every other in found.atoms[..step] {
+        first_seen.get(atoms[other].residue) is some(seen)
+          and regions.smallest_in_set(seen) == regions.smallest_in_set(found.atoms[0])
+      }
 
       _ = regions.union(atom, found.atoms[0])
       _ = regions.union(atom, first_seen.get_or_insert(atoms[atom].residue, atom))
@@ -142,6 +198,7 @@ fn spot_of(findings: [Finding], atoms: [Identity], limits: PerKind<Limits>) -> S
   proved require name_real_atoms(findings, atoms.size)
   claim never panics
   claim result.findings.size == findings.size
+  claim every found in result.findings { findings.has(found) }
   claim every found: Finding { result.findings.count_of(found) == findings.count_of(found) }
 
   named = findings.flat_map(found => found.atoms)
