@@ -38,6 +38,8 @@
 - Coordinates are rounded to nine places, and have to be within 100,000 Å of 0, so that the
   arithmetic is exact. Scores may have two places and other numbers three. More are refused.
 - Lengths are measured to 0.001 Å and angles to 0.001°. An angle with an arm of no length is 0°.
+  Squared distances are rounded to six places first, so that turns keep them. If coordinates have
+  more than three places, that can put a nearly straight angle off by about 0.1°.
 - Scores are rounded up to two places, and percentiles down to a whole number.
 - A peer with the model's own name is an earlier version of it, and isn't comparable. Two peers
   with one name are refused.

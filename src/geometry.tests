@@ -33,6 +33,21 @@ test "a measurement is the same from either end" (a: Point, b: Point, c: Point) 
   expect angle(a, b, c) == angle(c, b, a)
 }
 
+// In thousandths of an ångström.
+fn point_at(v: [i16; 3]) -> Point {
+  [x, y, z] = v.map(n => FineLength.units(Int(n) * 1_000_000)) else panic("there are three")
+  Point { x, y, z }
+}
+
+// The proofs take `checked_angle` as given, so it's compared with another formula over its range.
+test "an angle is within half a thousandth of a degree" (u: [i16; 3], v: [i16; 3]) {
+  (a, b) = (u.map(n => F64(n)), v.map(n => F64(n)))
+  cross = [a[1] * b[2] - a[2] * b[1], a[2] * b[0] - a[0] * b[2], a[0] * b[1] - a[1] * b[0]]
+  dot = 0.0 + a[0] * b[0] + a[1] * b[1] + a[2] * b[2]
+  degrees = cross.sum(n => n * n).sqrt().atan2(dot).to_degrees()
+  expect (F64(angle(point_at(u), origin, point_at(v))) - degrees).abs() <= 0.000_500_001
+}
+
 test "any three sides have an angle, even if they make no triangle" (sides: Triangle) {
   expect sides.checked_angle() is not none
 }

@@ -71,6 +71,8 @@ test "inputs that don't fit together get no verdict" with scenarios {
     ("helix.json", "[1, 2]", "[1, 99]", "a bond names atom 99, which isn't in the model"),
     ("helix.json", `"serial": 2,`, `"serial": 1,`, "two atoms have the serial number 1"),
     ("tables.json", `["C", "O"]`, `["C", "S"]`, "the tables have no row for C-O"),
+    ("tables.json", `["C", "NH1"]`, `["O", "C"]`, "the tables have rows for O-C that disagree"),
+    ("helix.json", "[1, 2]", "[2, 2]", "atom 2 is bonded to itself"),
     ("peers.json", "p2", "p1", "two peers are named p1"),
   )
   expect_refusal(name, from, to, message)
@@ -100,6 +102,24 @@ test "a value that's out of range or misspelled gets no verdict" with scenarios 
     ),
   )
   expect_refusal(name, from, to, message)
+}
+
+test "a bond between alternate conformations gets no verdict" with scenarios {
+  with_samples(() => {
+    change_file("helix.json", `"serial": 1,`, `"serial": 1, "alternate": "A",`)
+    change_file("helix.json", `"serial": 2,`, `"serial": 2, "alternate": "B",`)
+    expect run_command("helix.json {options}") == CommandResult {
+      exit_code: 2,
+      stderr: "release-check: atoms 1 and 2 are bonded, but are in different alternate conformations\n",
+    }
+  })
+}
+
+test "a command line without criteria gets no verdict" with scenarios {
+  with_samples(() => {
+    outcome = run_command("helix.json --tables tables.json --peers peers.json")
+    expect outcome.exit_code == 2 and outcome.stdout == "" and outcome.stderr.contains("--criteria")
+  })
 }
 
 test "a missing or empty model gets no verdict" with scenarios {

@@ -1,4 +1,5 @@
 import ./fixtures { carbon, model_of, on_x_axis, peer, simple_tables, usual_criteria }
+import ./model { Residue }
 import ./ranking { Peer }
 
 fn text_for(model: Model, peers: [Peer] = []) -> Text {
@@ -20,6 +21,30 @@ test "a report with too few peers has no ranks, and says why" {
     Not ranked: 1 earlier model within 0.250 Å of 2.000 Å resolution, and it takes 3.
 
     """
+}
+
+test "it takes one peer to rank a model, even if the minimum is 0" {
+  var criteria = usual_criteria()
+  criteria.comparison.min_peers = 0
+  model = model_of([carbon(1)])
+  text = render(release_check.check(model, simple_tables(), [], criteria), model, criteria)
+  expect text.ends_with("0 earlier models within 0.250 Å of 2.000 Å resolution, and it takes 1.\n")
+}
+
+test "an objection gives the limit for its own kind" {
+  var criteria = usual_criteria()
+  criteria.limits.angles.max_score = 7
+  criteria.limits.angles.min_percentile = 8
+  expect objection_words(:score_too_high(:angle), criteria) == "the score for angles is over 7.00"
+  expect objection_words(:rank_too_low(:angle), criteria) == "the percentile for angles is under 8"
+}
+
+test "a report tells residues apart by their insertion codes" {
+  var model = model_of([carbon(1), carbon(2, on_x_axis(3))])
+  model.atoms[1].residue = Residue { ..model.atoms[0].residue, insertion: "A" }
+  expect text_for(model).ends_with(
+    "Spot 1: A/ALA1, A/ALA1A\n  clash A/ALA1/C A/ALA1A/C: 3.000 Å apart, overlapping by 0.400 Å\n"
+  )
 }
 
 test "a report gives each objection, rank and finding" {
