@@ -63,7 +63,6 @@ pub fn Bonding.of(atoms: [Identity], bonds: [SerialPair]) -> Bonding {
   indexes = index_by_serial(atoms)
   var partners = List.filled(atoms.size, List<Size>())
   for at, bond in bonds {
-    invariant every earlier in bonds[..at] { joins_two_atoms(atoms, earlier) }
     invariant every i in 0..atoms.size {
       every j in 0..atoms.size {
         partners[i].has(j) == is_listed(bonds[..at], atoms[i], atoms[j])

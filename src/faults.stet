@@ -38,10 +38,6 @@ proof fn angles_are_the_models(
         j,
         ideal,
       )
-    } else {
-      prove every angle in topology.angles {
-        not (angle.first == i and angle.vertex == v and angle.last == j)
-      }
     }
   }
 }
@@ -58,9 +54,6 @@ proof fn clashes_are_the_models(
   claim rules.has_the_clashes(findings, model, tables, criteria)
 
   chains_are_the_models(model, topology.bonding, criteria.contacts.bonded_within)
-  prove every i in 0..model.atoms.size, j in 0..model.atoms.size {
-    rules.contact_at(model, tables, criteria, i, j) == clashes.contact_in(topology, criteria, i, j)
-  }
 }
 
 proof fn chains_are_the_models(model: Model, bonding: Bonding, steps: Int) {
@@ -161,11 +154,6 @@ proof fn corners_are_all_counted(model: Model, angles: [Angle], i: Size, v: Size
     model.atoms.size,
     angle => angle.first == i and angle.vertex == v,
     angle => angle.last,
-  )
-  sum_same(
-    range_list(0, model.atoms.size),
-    j => count_angle(angles, i, v, j),
-    j => Int(is_angle(model.identities(), model.bonds, i, v, j)),
   )
 }
 

@@ -91,7 +91,6 @@ pub proof fn two_steps_are_bounded(a: Point, b: Point, c: Point) {
   square_of_sum(a.x.units - b.x.units, b.x.units - c.x.units)
   square_of_sum(a.y.units - b.y.units, b.y.units - c.y.units)
   square_of_sum(a.z.units - b.z.units, b.z.units - c.z.units)
-  prove exact_square(a, c) <= 2 * exact_square(a, b) + 2 * exact_square(b, c)
 }
 
 proof fn square_of_sum(a: Int, b: Int) { claim (a + b) * (a + b) <= 2 * a * a + 2 * b * b }

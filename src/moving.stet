@@ -174,7 +174,6 @@ proof fn only_short_distances_matter(
 
   prove every bond in topology.bonds { is_kept(before, after, bond.first, bond.second) } by {
     prove count_bond(topology.bonds, bond.first, bond.second) > 0
-    bonds_are_short(model, tables, bond.first, bond.second)
   }
 
   prove every angle in topology.angles {
@@ -188,7 +187,6 @@ proof fn only_short_distances_matter(
     geometry.two_steps_are_bounded(before[angle.first], before[angle.vertex], before[angle.last])
   }
 
-  prove every row in topology.atom_types { row.radius <= 30 }
   prove every i in 0..before.size, j in 0..before.size {
     if stays_far(before, after, i, j) {
       geometry.distance(before[i], before[j]) >= 60 and geometry.distance(after[i], after[j]) >= 60
@@ -200,10 +198,6 @@ proof fn bonds_are_short(model: Model, tables: Tables, i: Size, j: Size) {
   require is_molecular(model, tables), max(i, j) < model.atoms.size
   require bonding.is_listed(model.bonds, model.identities()[i], model.identities()[j])
   claim geometry.squared_distance(model.positions()[i], model.positions()[j]) <= 31_000 * 31_000
-
-  (a, b) = (model.atoms[i].position, model.atoms[j].position)
-  prove geometry.squared_distance(a, b) == geometry.squared_distance(b, a)
-  prove geometry.distance(a, b) <= 30
 }
 
 proof fn moving_keeps_findings(

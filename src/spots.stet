@@ -169,13 +169,14 @@ fn link_residues(findings: [Finding], atoms: [Identity]) -> List<Size> {
   var regions = UnionFind.new(), first_seen = Map<Residue, Size>()
   for at, found in findings {
     invariant every _, seen in first_seen { seen < atoms.size }
+
+    // Each finding so far is joined to the first atom that was seen of each of its residues.
     invariant every done in findings[..at], atom in done.atoms {
       first_seen.get(atoms[atom].residue) is some(seen)
         and regions.smallest_in_set(seen) == regions.smallest_in_set(done.atoms[0])
     }
 
     for step, atom in found.atoms {
-      invariant every _, seen in first_seen { seen < atoms.size }
       invariant every done in findings[..at], other in done.atoms {
         first_seen.get(atoms[other].residue) is some(seen)
           and regions.smallest_in_set(seen) == regions.smallest_in_set(done.atoms[0])
@@ -201,9 +202,7 @@ fn spot_of(findings: [Finding], atoms: [Identity], limits: PerKind<Limits>) -> S
   claim every found in result.findings { findings.has(found) }
   claim every found: Finding { result.findings.count_of(found) == findings.count_of(found) }
 
-  named = findings.flat_map(found => found.atoms)
-  prove every atom in named { atom < atoms.size }
-  involved = named.sorted()
+  involved = findings.flat_map(found => found.atoms).sorted()
   Spot {
     residues: Set.of(involved.map(atom => atoms[atom].residue)).keys(),
     findings: findings.sorted_by(found => highest_first([found], limits)),

@@ -114,7 +114,6 @@ fn index_types(rows: [AtomType]) -> Map<Text, AtomType> {
 
   var index = Map<Text, AtomType>()
   for at, row in rows {
-    invariant types_agree(rows[..at])
     invariant every name: Text { index.get(name) == type_in(rows[..at], name) }
 
     if index.get_or_insert(row.name, row) != row { fail TableError.conflicting_rows(row.name) }

@@ -75,14 +75,6 @@ spec fn gap(a: Point, b: Point) -> Vector {
 proof fn turning_keeps_length(move: Move, v: Vector) {
   require move.is_rigid()
   claim dot(move.turn(v), move.turn(v)) == move.scale * move.scale * dot(v, v)
-
-  prove dot(move.turn(v), move.turn(v))
-    == v.x * v.x * dot(move.x_to, move.x_to)
-      + v.y * v.y * dot(move.y_to, move.y_to)
-      + v.z * v.z * dot(move.z_to, move.z_to)
-      + 2 * v.x * v.y * dot(move.x_to, move.y_to)
-      + 2 * v.x * v.z * dot(move.x_to, move.z_to)
-      + 2 * v.y * v.z * dot(move.y_to, move.z_to)
 }
 
 // A move that needs no rounding, such as a quarter turn, keeps every distance.
@@ -98,9 +90,6 @@ pub proof fn exact_move_keeps_distance(
 
   (turned, after) = (move.turn(gap(a, b)), gap(moved_a, moved_b))
   turning_keeps_length(move, gap(a, b))
-  prove turned.x == move.scale * after.x
-    and turned.y == move.scale * after.y
-    and turned.z == move.scale * after.z
   prove dot(turned, turned) == move.scale * move.scale * dot(after, after)
   prove exact_square(moved_a, moved_b) == exact_square(a, b)
 }
@@ -130,6 +119,8 @@ pub proof fn rounded_move_keeps_distance(
     or min(squared_distance(moved_a, moved_b), squared_distance(a, b)) > far
 
   rounding_barely_changes_square(move, a, b, moved_a, moved_b)
+
+  // The original square is a whole number of millionths, so a small change rounds back to it.
   three_places_need_no_rounding(a, b)
 }
 
