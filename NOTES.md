@@ -8,7 +8,10 @@
 - **Is a model that's turned, and then rounded, still the same model?** Rounding the turned
   coordinates to three places moves atoms against each other by up to 0.002 Å. That can carry a
   measurement over a threshold, whatever the checker does, so we take it to be another model.
-  A model of three places keeps its measurements if it's turned and written with nine or more.
+  A model of three places keeps its report if it's turned and written with nine or more, unless it
+  has a bond or a radius of over 30 Å. One that starts with more places may not.
+- **Should a mirror image be held back?** It has the same lengths and angles, so it gets the same
+  report, though its amino acids have the wrong hand. The spec asks for no check of that.
 - **Should a model that can't be ranked be held back?** We assume not. It's judged by the other
   criteria, and the report says why there's no ranking.
 - **Where do the three verdicts divide?** The spec doesn't say. We ask for an explanation of any

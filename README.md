@@ -83,24 +83,55 @@ NOTES.md has the finer rules and the open questions.
 
 ## What's proved, and what's only tested
 
-These are proved of every report that `check` returns:
+The claims are on `check`, and in src/harms.stet and src/moving.stet. They compare the report with
+the model, tables, peers and criteria themselves, by the definitions that src/rules.stet gathers.
 
-- Each overlapping pair of atoms is in it exactly once, and no other pair is. Working out a squared
-  distance, looking up a radius and telling alternates apart are only tested.
-- Two atoms that the model lists as bonded are never a clash.
-- Two models that differ only by a move that keeps the distances between their atoms get the same
-  report, and any shift is such a move. That a turn through any angle is one too is only tested,
-  for models of three decimal places whose turned coordinates keep nine.
-- There's no ranking when fewer models are comparable than the minimum, or none is, and otherwise
-  there is one. The places and percentiles in it are only tested.
-- A model is released outright exactly when nothing was found, and has to be revised if a finding
-  is severe. Finding the distorted bonds and angles is only tested.
-- Each finding is in exactly one spot. The step that makes the spots is also proved to order them
-  by importance. Which findings share a spot, and what they weigh, are only tested.
+These are proved, for all inputs:
 
-The scores, which inputs are refused, reading the files and printing the report are only tested.
-Whole reports are compared with a slow, plain version on random models, and a script runs a model
-of 255,000 atoms. The results haven't been compared with another validation program's.
+- **Getting a verdict.** `check` refuses its inputs exactly when a serial number or a peer's name is
+  repeated, a bond doesn't join two atoms that can be there together, rows of the tables disagree,
+  or a row that the model needs is missing. Otherwise it ends with a report.
+- **Clashes.** Each overlapping pair of atoms is reported exactly once, and no other pair is. Two
+  atoms that the model lists as bonded are never a clash.
+- **Bonds and angles.** Each is judged against its own row of the tables. Each distorted one is
+  reported exactly once, and no other is. Every finding gives its own measurement, ideal and
+  deviation.
+- **Scores and ranks.** The counts, scores, places and percentiles are as described above. There's
+  no ranking when fewer models are comparable than the minimum, or none is, and otherwise there is
+  one.
+- **The verdict.** A model is released outright exactly when it has no distorted bond, distorted
+  angle or clash. It has to be revised exactly when a finding is severe, a score is over its limit
+  or a percentile is under its minimum. The report gives each such reason, and no other.
+- **Spots.** Each finding is in exactly one spot, and findings that share a residue are in the same
+  one. No spot is empty, or more important than one before it.
+- **Moving.** No change of coordinates changes whether a model is refused. Any shift keeps the whole
+  report, and so does any turn that needs no rounding, such as a quarter turn. So does any other
+  turn, if the model has three decimal places, the turned coordinates are right to within 1 in the
+  ninth, and no bond or radius is over 30 Å. The proof takes a turn's matrix to be of fractions,
+  which can come as close as you like to any turn.
+
+The proofs stop here:
+
+- An angle is worked out from its triangle's three sides in floats, by `Triangle.checked_angle`.
+  That formula is only tested, against another one. The sides are proved, as is every distance.
+- `check` is proved not to crash, with three exceptions, which are checked at run time: that formula
+  giving an angle outside 0° to 180°, a score overflowing, which takes 92 trillion findings, and a
+  recursion through at most four bonds running out of stack. It can also run out of memory.
+- A model that's turned and rounded to fewer places, or that had more than three to begin with, may
+  get another verdict if a measurement is right at a threshold. See NOTES.md.
+
+These are only tested:
+
+- That findings which nothing links are in different spots, the residues that a spot lists, the
+  order of tied spots, and the order of a spot's findings and of the reasons.
+- Which error a refusal gives.
+- The command: reading the files and their coordinates, printing the report, and the exit codes.
+
+The ranges of the inputs, and that a model has an atom, are checked at run time as they're read.
+
+Whole reports are compared, field by field, with a slow, plain version on random models. Those
+include water, insertion codes, alternates and tied spots. A script runs a model of 255,000 atoms.
+The results haven't been compared with another validation program's.
 
 A model of 2.5 million atoms took 5 seconds and 2 GB. Every clash is listed, so atoms that are
 piled in one place cost the square of their number: 3,000 of them took 2.4 seconds and 1.7 GB.

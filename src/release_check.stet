@@ -81,10 +81,11 @@ pub fn check(model: Model, tables: Tables, peers: [Peer], criteria: Criteria) ->
   claim if succeeds { has_true_reasons(result, criteria) }
 
   claim if succeeds { has_ordered_spots(result, criteria) }
+
+  // Findings that involve the same residue are in the same spot.
   claim if succeeds { spots.are_apart(result.spots, model.identities()) }
 
   topology = topology_of(model, tables)
-
   findings = find_all(topology, model.positions(), criteria)
   report = assess(model.name, model.resolution, topology, findings, peers, criteria)
   proof bonds_are_the_models(findings, model, tables, criteria, topology)
