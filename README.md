@@ -104,11 +104,11 @@ These are proved, for all inputs:
   or a percentile is under its minimum. The report gives each such reason, and no other.
 - **Spots.** Each finding is in exactly one spot, and findings that share a residue are in the same
   one. No spot is empty, or more important than one before it.
-- **Moving.** No change of coordinates changes whether a model is refused. Any shift keeps the whole
-  report, and so does any turn that needs no rounding, such as a quarter turn. So does any other
-  turn, if the model has three decimal places, the turned coordinates are right to within 1 in the
-  ninth, and no bond or radius is over 30 Å. The proof takes a turn's matrix to be of fractions,
-  which can come as close as you like to any turn.
+- **Moving.** No change of coordinates, within their range, changes whether a model is refused. Any
+  shift keeps the whole report, and so does any turn that needs no rounding, such as a quarter turn.
+  So does any other turn, if the model has three decimal places, the turned coordinates are right to
+  within 1 in the ninth, and no bond or radius is over 30 Å. The proof takes a turn's matrix to be
+  of fractions, which can come as close as you like to any turn.
 
 The proofs stop here:
 
