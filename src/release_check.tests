@@ -1,6 +1,7 @@
 import ./fixtures { carbon, model_of, on_x_axis, peer, simple_tables, usual_criteria }
 import ./generated { random_inputs }
 import ./geometry { Coordinate }
+import ./model { Atom }
 
 // Ten separate bonds. All are ideal but the first, which has this length.
 fn ten_bonds(length: Coordinate) -> Model {
@@ -56,6 +57,25 @@ test "a rank may be as low as the minimum" {
   criteria.limits.bonds.min_percentile = 25
   peers = flawless_peers() + [peer("worse", 2, 500)]
   expect outcome(ten_bonds(1.6), peers, criteria) == (:release_with_explanations, [])
+}
+
+// As in a disulfide that's broken in one conformation. Atom 2 bridges atoms 1 and 4, and atom 3 is
+// where it goes when it doesn't.
+test "an atom isn't bonded by way of a conformation that it's never there with" {
+  model = model_of(
+    [
+      carbon(1),
+      Atom { ..carbon(2, on_x_axis(1.5)), alternate: "A" },
+      Atom { ..carbon(3, Point { x: 0, y: 1.5, z: 0 }), alternate: "B" },
+      carbon(4, Point { x: 1.5, y: 1.5, z: 0 }),
+    ],
+    [(1, 2), (1, 3), (2, 4)],
+  )
+
+  report = check(model, simple_tables(), [], usual_criteria())
+  expect report.verdict == :revise
+  expect report.spots.flat_map(spot => spot.findings)
+    == [Finding { kind: :clash, atoms: [2, 3], measured: 1.5, expected: 3.4, deviation: 1.9 }]
 }
 
 test "the random models get every verdict, ranked and unranked" {
