@@ -58,6 +58,11 @@ pub spec fn are_rivals(a: Identity, b: Identity) -> Bool {
   a.alternate.size > 0 and b.alternate.size > 0 and a.alternate != b.alternate
 }
 
+// Whether the atom is there when the model takes this conformation.
+pub spec fn is_present(atom: Identity, conformation: Str) -> Bool {
+  atom.alternate == "" or atom.alternate == conformation
+}
+
 // Atoms of different alternate conformations are never there at the same time.
 pub fn Identity.coexists_with(self, other: Identity) -> Bool {
   claim result == not are_rivals(self, other)

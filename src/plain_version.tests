@@ -46,6 +46,14 @@ fn serials_within(model: Model, atom: Atom, steps: Int) -> List<Int> {
   reached
 }
 
+// The model with the atoms and bonds of just one conformation.
+fn conformation_of(model: Model, alternate: Str) -> Model {
+  atoms = model.atoms.filter(atom => atom.alternate == "" or atom.alternate == alternate)
+  serials = atoms.map(atom => atom.serial)
+  bonds = model.bonds.filter(bond => serials.has(bond.0) and serials.has(bond.1))
+  Model { ..model, atoms, bonds }
+}
+
 fn bond_faults(inputs: Inputs) -> List<Fault> {
   var faults = List<Fault>()
   for i, a in inputs.model.atoms {
@@ -89,9 +97,10 @@ fn angle_faults(inputs: Inputs) -> List<Fault> {
 fn clash_faults(inputs: Inputs) -> List<Fault> {
   radii = Map.of(inputs.tables.atom_types, row => (row.name, row.radius.units))
   contacts = inputs.criteria.contacts
+  conformations = ["A", "B"].map(alternate => conformation_of(inputs.model, alternate))
   var faults = List<Fault>()
   for i, a in inputs.model.atoms {
-    bonded = serials_within(inputs.model, a, contacts.bonded_within)
+    bonded = conformations.flat_map(one => serials_within(one, a, contacts.bonded_within))
     for j, b in inputs.model.atoms {
       if j <= i or bonded.has(b.serial) or not are_together(a, b) { continue }
       var expected = radii[a.atom_type] + radii[b.atom_type]
@@ -268,7 +277,7 @@ test "the library agrees with the plain version" (seed: u64) {
 }
 
 // The comparison says nothing about a case that never turns up, and these are the rare ones.
-test "the two agree on models that have tied spots, insertion codes and water" {
+test "the two agree on models that have tied spots, insertion codes, water and broken chains" {
   var seen = Set<Text>()
   for seed in 0..300 {
     inputs = random_inputs(u64(seed))
@@ -285,8 +294,12 @@ test "the two agree on models that have tied spots, insertion codes and water" {
       }
 
       if fault.kind == :clash and a.atom_type == "W" and b.atom_type == "W" { seen.add("water") }
+
+      // Bonds would join these two, if it weren't for their conformations.
+      joined = serials_within(inputs.model, a, inputs.criteria.contacts.bonded_within)
+      if fault.kind == :clash and joined.has(b.serial) { seen.add("broken chain") }
     }
   }
 
-  expect seen.keys().sorted() == ["insertion", "tie", "water"]
+  expect seen.keys().sorted() == ["broken chain", "insertion", "tie", "water"]
 }

@@ -4,7 +4,7 @@ import ./bonding { is_listed }
 import ./criteria { Criteria }
 import ./distortions { angle_at, is_distorted, length_at, states }
 import ./finding { Finding, count_at }
-import ./model { Model, are_rivals }
+import ./model { Model, are_rivals, is_present }
 import ./ranking { Peer }
 import ./tables { Tables, type_in }
 import ./topology { ideal_angle, ideal_length, is_angle, is_bond }
@@ -96,14 +96,27 @@ pub spec fn has_the_angles(
     }
 }
 
-// Whether a chain of 1 to `steps` of the model's listed bonds leads from one atom to the other.
+// Whether a chain of 1 to `steps` of the model's listed bonds leads from one atom to the other,
+// with all of its atoms there at the same time.
 pub spec fn are_chained(model: Model, from: Int, to: Int, steps: Int) -> Bool {
+  any conformation: Text { are_chained_in(model, conformation, from, to, steps) }
+}
+
+pub spec fn are_chained_in(
+  model: Model,
+  conformation: Str,
+  from: Int,
+  to: Int,
+  steps: Int,
+) -> Bool {
   atoms = model.identities()
-  if steps <= 0 or not (0 <= from < atoms.size) { return false }
-  any next in 0..atoms.size {
-    is_listed(model.bonds, atoms[from], atoms[next])
-      and (next == to or are_chained(model, next, to, steps - 1))
-  }
+  if steps <= 0 or not (0 <= min(from, to) and max(from, to) < atoms.size) { return false }
+  is_present(atoms[from], conformation)
+    and is_present(atoms[to], conformation)
+    and any next in 0..atoms.size {
+      is_listed(model.bonds, atoms[from], atoms[next])
+        and (next == to or are_chained_in(model, conformation, next, to, steps - 1))
+    }
 }
 
 // How close two atoms may come, in thousandths, by their own rows of the tables.
