@@ -36,8 +36,8 @@
 - A bond that's listed twice is one bond. A bond from an atom to itself, to an unknown atom or
   between different alternates is refused. So are a repeated serial number and a model with no
   atoms.
-- A chain of bonds exempts two atoms from clashing even if it runs through just one alternate.
-  `bonded_within` is from 1 to 4.
+- `bonded_within` is from 1 to 4. One conformation with a whole chain is enough to exempt two atoms
+  from clashing, even if they're also in another, where it's broken.
 - Coordinates are rounded to nine places, and have to be within 100,000 Å of 0, so that the
   arithmetic is exact. Scores may have two places and other numbers three. More are refused.
 - Lengths are measured to 0.001 Å and angles to 0.001°. An angle with an arm of no length is 0°.

@@ -67,7 +67,8 @@ pub fn worst_spot(model: Model, tables: Tables, peers: [Peer], criteria: Criteri
   bonds that meet make an angle.
 - **A clash** is two atoms whose radii overlap by at least `flag_at` ångströms. A donor and an
   acceptor get the `hydrogen_bond_allowance` taken off first. Atoms that are joined by
-  `bonded_within` bonds or fewer don't clash. Atoms of different alternates make no clash or angle.
+  `bonded_within` bonds or fewer don't clash. Atoms of different alternates are never there
+  together, so they make no clash or angle, and a chain of bonds can't run through both.
 - **A trouble spot** is a group of findings that are linked by shared residues. Spots with more
   severe findings, which are those that reach `severe_at`, come first. After that the heavier spot
   comes first, where each finding weighs its deviation divided by its `flag_at`.
@@ -130,8 +131,9 @@ These are only tested:
 The ranges of the inputs, and that a model has an atom, are checked at run time as they're read.
 
 Whole reports are compared, field by field, with a slow, plain version on random models. Those
-include water, insertion codes, alternates and tied spots. A script runs a model of 255,000 atoms.
-The results haven't been compared with another validation program's.
+include water, insertion codes, tied spots, and alternates that break a chain of bonds. A script
+runs a model of 255,000 atoms. The results haven't been compared with another validation
+program's.
 
 A model of 2.5 million atoms took 5 seconds and 2 GB. Every clash is listed, so atoms that are
 piled in one place cost the square of their number: 3,000 of them took 2.4 seconds and 1.7 GB.

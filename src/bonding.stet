@@ -1,5 +1,5 @@
 // Which atoms are bonded to which. From here on, an atom is known by its index in the model.
-import ./model { Identity, SerialPair, are_rivals }
+import ./model { Identity, SerialPair, are_rivals, is_present }
 
 // Each case holds serial numbers.
 pub type BondingError =
@@ -117,17 +117,67 @@ fn ascending(indexes: [Size]) -> List<Size> {
   sorted
 }
 
-// Whether a chain of 1 to `steps` bonds leads from one atom to the other.
-pub spec fn Bonding.has_chain(self, from: Int, to: Int, steps: Int) -> Bool {
-  if steps <= 0 or not (0 <= from < @partners.size) { return false }
-  any next in @partners[from] { next == to or @has_chain(next, to, steps - 1) }
+// Whether a chain of 1 to `steps` bonds leads from one atom to the other, with all of its atoms
+// there at the same time.
+pub spec fn Bonding.has_chain(self, atoms: [Identity], from: Int, to: Int, steps: Int) -> Bool {
+  any conformation: Text { @has_chain_in(atoms, conformation, from, to, steps) }
 }
 
-pub fn Bonding.are_within(self, from: Size, to: Size, steps: Size) -> Bool {
-  proved require from < @partners.size
+pub spec fn Bonding.has_chain_in(
+  self,
+  atoms: [Identity],
+  conformation: Str,
+  from: Int,
+  to: Int,
+  steps: Int,
+) -> Bool {
+  if steps <= 0 or min(from, to) < 0 or max(from, to) >= min(@partners.size, atoms.size) {
+    return false
+  }
+
+  is_present(atoms[from], conformation)
+    and is_present(atoms[to], conformation)
+    and any next in @partners[from] {
+      next == to or @has_chain_in(atoms, conformation, next, to, steps - 1)
+    }
+}
+
+pub fn Bonding.are_within(self, atoms: [Identity], from: Size, to: Size, steps: Size) -> Bool {
+  proved require max(from, to) < atoms.size, atoms.size == @partners.size
   claim never panics except ["deep recursion"]
-  claim result == @has_chain(from, to, steps)
+  claim result == @has_chain(atoms, from, to, steps)
+
+  @reaches(atoms, from, to, steps, atoms[to].alternate)
+}
+
+// `taken` is the alternate of any atom on the chain so far, counting `to`, or "" if none has one.
+fn Bonding.reaches(self, atoms: [Identity], from: Size, to: Size, steps: Size, taken: Str) -> Bool {
+  proved require max(from, to) < atoms.size,
+    atoms.size == @partners.size,
+    is_present(atoms[to], taken)
+  claim never panics except ["deep recursion"]
+  claim result == any other: Text {
+    (taken == "" or other == taken) and @has_chain_in(atoms, other, from, to, steps)
+  }
 
   if steps == 0 { return false }
-  @partners[from].has(to) or @partners[from].any(next => @are_within(next, to, steps - 1))
+  own = atoms[from].alternate[..]
+  conformation = if taken == "" { own } else { taken }
+  if own != "" and own != conformation { return false }
+  if @partners[from].has(to) {
+    prove @has_chain_in(atoms, conformation, from, to, steps)
+    return true
+  }
+
+  for at, next in @partners[from] {
+    invariant every tried in @partners[from][..at], other: Text {
+      if conformation == "" or other == conformation {
+        not @has_chain_in(atoms, other, tried, to, steps - 1)
+      }
+    }
+
+    if @reaches(atoms, next, to, steps - 1, conformation) { return true }
+  }
+
+  false
 }

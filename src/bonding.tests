@@ -8,12 +8,29 @@ test "a bond counts once, however it's listed" {
 }
 
 test "atoms are within the bonds that lie between them" {
-  chain = Bonding.of(carbons([1, 2, 3, 4, 5]), [(1, 2), (2, 3), (3, 4)])
+  atoms = carbons([1, 2, 3, 4, 5])
+  chain = Bonding.of(atoms, [(1, 2), (2, 3), (3, 4)])
   steps = each(1..=4)
-  expect chain.are_within(0, 1, steps)
-  expect chain.are_within(2, 0, steps) == (steps >= 2)
-  expect chain.are_within(0, 3, steps) == (steps >= 3)
-  expect not chain.are_within(0, 4, steps)
+  expect chain.are_within(atoms, 0, 1, steps)
+  expect chain.are_within(atoms, 2, 0, steps) == (steps >= 2)
+  expect chain.are_within(atoms, 0, 3, steps) == (steps >= 3)
+  expect not chain.are_within(atoms, 0, 4, steps)
+}
+
+test "a chain may run through one alternate, but not through two" {
+  (alternates, is_whole) = each(
+    (["", "A", "", "", ""], true),
+    (["A", "", "A", "", "A"], true),
+    (["", "A", "", "B", ""], false),
+    (["B", "", "A", "", ""], false),
+    (["A", "", "", "", "B"], false),
+  )
+  var atoms = carbons([1, 2, 3, 4, 5])
+  for index, alternate in alternates { atoms[index].alternate = alternate }
+
+  chain = Bonding.of(atoms, [(1, 2), (2, 3), (3, 4), (4, 5)])
+  expect chain.are_within(atoms, 0, 4, 4) == is_whole
+  expect chain.are_within(atoms, 4, 0, 4) == is_whole
 }
 
 test "bonds that make no sense are refused" {

@@ -23,7 +23,7 @@ pub spec fn is_clash(
   overlap = contact_in(topology, criteria, i, j) - distance(positions[i], positions[j]).units
   overlap >= criteria.limits.clashes.flag_at.units
     and not are_rivals(topology.atoms[i], topology.atoms[j])
-    and not topology.bonding.has_chain(i, j, criteria.contacts.bonded_within)
+    and not topology.bonding.has_chain(topology.atoms, i, j, criteria.contacts.bonded_within)
 }
 
 // In thousandths.
@@ -108,7 +108,9 @@ fn do_clash(topology: Topology, positions: [Point], criteria: Criteria, pair: Pa
     - distance(positions[first], positions[second])
   is_flagged(overlap, criteria.limits.clashes)
     and topology.atoms[first].coexists_with(topology.atoms[second])
-    and not topology.bonding.are_within(first, second, criteria.contacts.bonded_within)
+    and not topology.bonding.are_within(
+      topology.atoms, first, second, criteria.contacts.bonded_within,
+    )
 }
 
 // How close two atoms can come before they overlap.

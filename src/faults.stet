@@ -58,11 +58,27 @@ proof fn clashes_are_the_models(
 
 proof fn chains_are_the_models(model: Model, bonding: Bonding, steps: Int) {
   require bonding.follows(model.identities(), model.bonds)
-  claim every from: Size, to: Size {
-    bonding.has_chain(from, to, steps) == rules.are_chained(model, from, to, steps)
+  claim every conformation: Text, from: Size, to: Size {
+    bonding.has_chain_in(model.identities(), conformation, from, to, steps)
+      == rules.are_chained_in(model, conformation, from, to, steps)
   }
 
   if steps > 0 { chains_are_the_models(model, bonding, steps - 1) }
+}
+
+proof fn a_bond_is_no_clash(model: Model, tables: Tables, criteria: Criteria, i: Size, j: Size) {
+  require max(i, j) < model.atoms.size
+
+  spec (a, b) = (model.identities()[i], model.identities()[j])
+  claim if bonding.is_listed(model.bonds, a, b) {
+    not rules.is_clash(model, tables, criteria, i, j)
+  }
+
+  // A listed bond is a chain of one bond, and `bonded_within` is at least 1.
+  conformation = if a.alternate == "" { b.alternate } else { a.alternate }
+  prove if bonding.is_listed(model.bonds, a, b) and a.coexists_with(b) {
+    rules.are_chained_in(model, conformation, i, j, criteria.contacts.bonded_within)
+  }
 }
 
 proof fn order_is_ignored(

@@ -95,11 +95,12 @@ pub fn check(model: Model, tables: Tables, peers: [Peer], criteria: Criteria) ->
   proof angles_are_all_counted(model, tables, topology)
   proof order_is_ignored(findings, report.findings(), model, tables, criteria)
 
-  // A listed bond is a chain of one bond, and `bonded_within` is at least 1.
   prove every i in 0..model.atoms.size, j in 0..model.atoms.size {
     if bonding.is_listed(model.bonds, model.atoms[i].identity(), model.atoms[j].identity()) {
-      rules.are_chained(model, i, j, criteria.contacts.bonded_within)
+      not rules.is_clash(model, tables, criteria, i, j)
     }
+  } by {
+    a_bond_is_no_clash(model, tables, criteria, i, j)
   }
 
   report
