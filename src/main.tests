@@ -115,6 +115,24 @@ test "a bond between alternate conformations gets no verdict" with scenarios {
   })
 }
 
+// PDB files write a space for no alternate, and mmCIF files a dot or a question mark.
+test "a placeholder for no alternate can't hide a clash" with scenarios {
+  placeholder = each(" ", ".", "?")
+  with_samples(() => {
+    change_file("damaged.json", `"position"`, "\"alternate\": \"{placeholder}\", \"position\"")
+    change_file(
+      "damaged.json",
+      "\"OW\", \"alternate\": \"{placeholder}\"",
+      `"OW", "alternate": "A"`,
+    )
+    expect run_command("damaged.json {options}") == CommandResult {
+      exit_code: 2,
+      stderr: `release-check: damaged.json: "atoms[0].alternate": `
+        + "must be letters or digits, or empty if the atom has no alternate\n",
+    }
+  })
+}
+
 test "a command line without criteria gets no verdict" with scenarios {
   with_samples(() => {
     outcome = run_command("helix.json --tables tables.json --peers peers.json")
