@@ -7,6 +7,12 @@ pub type Resolution = Distance where it > 0
 
 pub data Residue { chain: Text, number: Int, insertion: Text = "", name: Text }
 
+// The name of a conformation, or "" for none. Other formats write " ", "." or "?" for none. Taken
+// as a name, that would keep the atom from clashing with those of every real alternate.
+pub type Alternate = Text
+  where it.bytes.all(byte => byte.is_letter() or byte.is_digit()),
+    "must be letters or digits, or empty if the atom has no alternate"
+
 pub data Atom {
   serial: Int,
   residue: Residue,
@@ -27,7 +33,7 @@ pub Atom is Json { atom_type as "type" }
 pub Model is Json
 
 // What the checks know of an atom, apart from where it is.
-pub data Identity { serial: Int, residue: Residue, atom_type: Text, alternate: Text }
+pub data Identity { serial: Int, residue: Residue, atom_type: Text, alternate: Alternate }
 
 pub fn Atom.identity(self) -> Identity {
   Identity { serial: @serial, residue: @residue, atom_type: @atom_type, alternate: @alternate }
