@@ -36,6 +36,8 @@
 - A bond that's listed twice is one bond. A bond from an atom to itself, to an unknown atom or
   between different alternates is refused. So are a repeated serial number and a model with no
   atoms.
+- An alternate is named by ASCII letters or digits, and case matters. An atom with none has `""`, or
+  leaves the field out. A space, `.` or `?` is refused, as is any other name.
 - `bonded_within` is from 1 to 4. One conformation with a whole chain is enough to exempt two atoms
   from clashing, even if they're also in another, where it's broken.
 - Coordinates are rounded to nine places, and have to be within 100,000 Å of 0, so that the

@@ -17,8 +17,8 @@ pub data Atom {
   serial: Int,
   residue: Residue,
   name: Text,
-  atom_type: Text,       // names a row of the tables
-  alternate: Text = "",  // the conformation that it belongs to, or "" if it's in all of them
+  atom_type: Text,            // names a row of the tables
+  alternate: Alternate = "",  // the conformation that it belongs to, or "" if it's in all of them
   position: Point,
 }
 

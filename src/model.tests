@@ -7,3 +7,8 @@ test "an atom is read from JSON, and labeled for people" {
   expect atom.label() == "H/SER100A/OG:B"
   expect Atom { ..atom, alternate: "" }.label() == "H/SER100A/OG"
 }
+
+test "an alternate is named by letters or digits" {
+  expect Alternate.of(each("", "A", "b", "2", "A2")) is not none
+  expect Alternate.of(each(" ", ".", "?", "-", "\0", "A ")) is none
+}
