@@ -75,3 +75,11 @@ test "a name can't add a line to the report" {
   model.atoms[1].name = "\r\n"
   expect text_for(model).lines().size == line_count
 }
+
+// FE and FE2 are the usual names of iron(III) and iron(II).
+test "a report tells a residue's name from its number" {
+  var model = model_of([carbon(1), carbon(2, on_x_axis(3))])
+  model.atoms[0].residue = Residue { chain: "A", number: 2301, name: "FE" }
+  model.atoms[1].residue = Residue { chain: "A", number: 301, name: "FE2" }
+  expect text_for(model).lines().has("Spot 1: A/FE2301, A/FE2(301)")
+}
