@@ -54,4 +54,6 @@
   spot, the most important finding comes first, and ties are in that same order.
 - Residues are the same only if their chain, number, insertion code and name all are. A spot lists
   its residues in the order of the atoms that its findings name.
+- A residue's number is printed in parentheses, as in `A/SO4(301)`, if its name isn't all letters or
+  its insertion code has a digit.
 - A field that the format doesn't have is refused, and no criterion has a default.

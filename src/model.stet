@@ -76,8 +76,14 @@ pub fn Identity.coexists_with(self, other: Identity) -> Bool {
   @alternate == "" or other.alternate == "" or @alternate == other.alternate
 }
 
-// As in "A/ALA12", with any insertion code at the end.
-pub fn Residue.label(self) -> Text { "{@chain}/{@name}{@number}{@insertion}" }
+// As in "A/ALA12", with any insertion code at the end. A number that could run into its neighbors
+// is set off, as in "A/SO4(301)".
+pub fn Residue.label(self) -> Text {
+  stands_out =
+    @name.bytes.all(byte => byte.is_letter()) and not @insertion.bytes.any(byte => byte.is_digit())
+  number = if stands_out { "{@number}" } else { "({@number})" }
+  "{@chain}/{@name}{number}{@insertion}"
+}
 
 // As in "A/ALA12/CA", or "A/SER7/OG:B" in an alternate conformation.
 pub fn Atom.label(self) -> Text {
