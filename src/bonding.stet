@@ -165,17 +165,12 @@ fn Bonding.reaches(self, atoms: [Identity], from: Size, to: Size, steps: Size, t
   conformation = if taken == "" { own } else { taken }
   if own != "" and own != conformation { return false }
   if @partners[from].has(to) {
+    // One bond is a chain, and this is the conformation that has it.
     prove @has_chain_in(atoms, conformation, from, to, steps)
     return true
   }
 
-  for at, next in @partners[from] {
-    invariant every tried in @partners[from][..at], other: Text {
-      if conformation == "" or other == conformation {
-        not @has_chain_in(atoms, other, tried, to, steps - 1)
-      }
-    }
-
+  for next in @partners[from] {
     if @reaches(atoms, next, to, steps - 1, conformation) { return true }
   }
 

@@ -128,6 +128,7 @@ proof fn three_places_need_no_rounding(a: Point, b: Point) {
   require has_three_places(a), has_three_places(b)
   claim exact_square(a, b) == squared_distance(a, b) * 1_000_000_000_000
 
+  // Each gap is a whole number of thousandths, so its square is a whole number of millionths.
   (x, y, z) = (gap(a, b).x / 1_000_000, gap(a, b).y / 1_000_000, gap(a, b).z / 1_000_000)
   prove gap(a, b) == Vector { x: x * 1_000_000, y: y * 1_000_000, z: z * 1_000_000 }
   prove exact_square(a, b) == (x * x + y * y + z * z) * 1_000_000_000_000
