@@ -37,7 +37,7 @@ their numbers are only illustrations.
 
 | File | It holds |
 |-|-|
-| Model | A `name`, a `resolution`, the `atoms`, and the `bonds` as pairs of serial numbers. An atom may have an `alternate` conformation, and its residue an `insertion` code. |
+| Model | A `name`, a `resolution`, the `atoms`, and the `bonds` as pairs of serial numbers. An atom may have an `alternate` conformation, named by letters or digits, and its residue an `insertion` code. |
 | Tables | A radius for each atom type, and whether it's a hydrogen-bond donor or acceptor (mark polar hydrogens as donors). An `ideal` and a `sigma` for each length and angle, by atom types. |
 | Peers | The `name`, `resolution` and three `scores` of each earlier model. |
 | Criteria | The `limits` for bonds, angles and clashes, and the settings for `contacts` and `comparison`, as below. |
@@ -92,8 +92,8 @@ These are proved, for all inputs:
 - **Getting a verdict.** `check` refuses its inputs exactly when a serial number or a peer's name is
   repeated, a bond doesn't join two atoms that can be there together, rows of the tables disagree,
   or a row that the model needs is missing. Otherwise it ends with a report.
-- **Clashes.** Each overlapping pair of atoms is reported exactly once, and no other pair is. Two
-  atoms that the model lists as bonded are never a clash.
+- **Clashes.** Each pair of atoms that's a clash, as described above, is reported exactly once, and
+  no other pair is. Two atoms that the model lists as bonded are never a clash.
 - **Bonds and angles.** Each is judged against its own row of the tables. Each distorted one is
   reported exactly once, and no other is. Every finding gives its own measurement, ideal and
   deviation.
@@ -113,6 +113,8 @@ These are proved, for all inputs:
 
 The proofs stop here:
 
+- The model's list of bonds is taken on trust. An atom that has lost its bonds and drifted away is
+  no finding.
 - An angle is worked out from its triangle's three sides in floats, by `Triangle.checked_angle`.
   That formula is only tested, against another one. The sides are proved, as is every distance.
 - `check` is proved not to crash, with three exceptions, which are checked at run time: that formula
@@ -128,7 +130,8 @@ These are only tested:
 - Which error a refusal gives.
 - The command: reading the files and their coordinates, printing the report, and the exit codes.
 
-The ranges of the inputs, and that a model has an atom, are checked at run time as they're read.
+The ranges of the inputs, the names of alternates, and that a model has an atom, are checked at run
+time as they're read.
 
 Whole reports are compared, field by field, with a slow, plain version on random models. Those
 include water, insertion codes, tied spots, and alternates that break a chain of bonds. A script
@@ -137,3 +140,4 @@ program's.
 
 A model of 2.5 million atoms took 5 seconds and 2 GB. Every clash is listed, so atoms that are
 piled in one place cost the square of their number: 3,000 of them took 2.4 seconds and 1.7 GB.
+Atoms with dozens of bonds each are slow too. See NOTES.md.

@@ -1,5 +1,6 @@
-// Proves that a bad model is never released, and a sound one never held back. These claims speak of
-// atoms and rows as the inputs give them, so they don't depend on the wording of rules.stet.
+// Proves that a bad model is never released, and a sound one never held back. The first three
+// claims speak of atoms and rows as the inputs give them. Of rules.stet they use only
+// `are_chained`, so they'd share a mistake there.
 part of release_check
 
 // A gap that reaches a threshold has to have its effect. Thresholds count in units of `scale`.
