@@ -5,15 +5,32 @@
 - **Does "bonded" reach past one bond?** In every sound protein, atoms that are two or three bonds
   apart are closer than their radii allow. So the criteria say how many bonds still count as
   bonded, in `bonded_within`. It can't be below 1, which is the spec's literal reading.
+- **Are two atoms bonded if their chain is broken in one conformation?** We assume so, if another
+  has it whole. So where a disulfide is half broken, one cysteine's CB can't clash with the other's
+  sulfur. The alternative is to ask for the chain in every conformation.
 - **Is a model that's turned, and then rounded, still the same model?** Rounding the turned
   coordinates to three places moves atoms against each other by up to 0.002 Å. That can carry a
   measurement over a threshold, whatever the checker does, so we take it to be another model.
   A model of three places keeps its report if it's turned and written with nine or more, unless it
-  has a bond or a radius of over 30 Å. One that starts with more places may not.
+  has a bond or a radius of over 30 Å. One that starts with more places may not, however it's
+  written. Two atoms of type C in the samples, (2.9004, 0.0053, 0.0235) apart, clash after about
+  half of all turns. Rounding in another way would only move that edge to other models.
 - **Should a mirror image be held back?** It has the same lengths and angles, so it gets the same
   report, though its amino acids have the wrong hand. The spec asks for no check of that.
 - **Should a model that can't be ranked be held back?** We assume not. It's judged by the other
-  criteria, and the report says why there's no ranking.
+  criteria, and the report says why there's no ranking. But a depositor who gives a model the name
+  of a peer removes that peer, and if that leaves too few, a low rank no longer calls for a
+  revision.
+- **Should a missing bond be found?** We take the list of bonds on trust, so the sample helix is
+  still released if an atom loses its bond and is moved over 100 Å away. Finding that would take
+  tables of each residue's bonds.
+- **May the same three types have two ideal angles?** We allow one. A perfect octahedral metal site
+  has angles of both 90° and 180°, so it has to be revised, unless its atoms get different types.
+- **Are alternates with different residue names one place?** We take SER 5 and PRO 5 to be two
+  residues, so their findings can be in two spots.
+- **Should absurd models be refused for their cost?** There's no limit. 5,000 atoms in one place
+  take 4.8 GB. 100 atoms that are all bonded to each other, and overlap 100 more, take 7 seconds at
+  a `bonded_within` of 3, and far longer at 4.
 - **Where do the three verdicts divide?** The spec doesn't say. We ask for an explanation of any
   trouble spot, and for a revision if a finding is severe, a score is over its limit or a rank is
   too low. The institute supplies every threshold.
