@@ -1,5 +1,6 @@
 // These tests run the real main on a simulated machine that has the files in sample/.
 import server/scenarios { CommandResult, read_file, run_command, write_file }
+import ./fixtures { peer }
 
 const samples = embed "../sample/"
 const options = "--tables tables.json --peers peers.json --criteria criteria.json"
@@ -150,5 +151,70 @@ test "a missing or empty model gets no verdict" with scenarios {
       exit_code: 2,
       stderr: "release-check: x: a model needs at least one atom\n",
     }
+  })
+}
+
+// The rest are about a magnesium ion at the origin, which is bonded to a water at each position.
+fn site_json(waters: [[F64; 3]]) -> Text {
+  ion = `{"serial": 1, "residue": {"chain": "A", "number": 301, "name": "MG"}, `
+    + `"name": "MG", "type": "MG", "position": [0, 0, 0]}`
+  var atoms: List<Text> = [ion], bonds = List<(Int, Int)>()
+  for index, position in waters {
+    residue = json.object().put("chain", "W").put("number", index + 1).put("name", "HOH").finish()
+    atoms.push(
+      "\{\"serial\": {index + 2}, \"residue\": {residue}, "
+        + "\"name\": \"O\", \"type\": \"OW\", \"position\": {json.encode(position)}}"
+    )
+    bonds.push((1, index + 2))
+  }
+
+  `{"name": "site", "resolution": 1.8, `
+    + "\"atoms\": [{atoms.join(", ")}], \"bonds\": {json.encode(bonds)}}"
+}
+
+const site_tables = `{"atom_types": [{"name": "MG", "radius": 1.73}, `
+  + `{"name": "OW", "radius": 1.4, "is_donor": true, "is_acceptor": true}], `
+  + `"lengths": [{"types": ["MG", "OW"], "ideal": 2.07, "sigma": 0.05}], "angles": [ROWS]}`
+
+const site_criteria = `{"limits": {`
+  + `"bonds": {"flag_at": 4, "severe_at": 10, "max_score": 1000, "min_percentile": 0}, `
+  + `"angles": {"flag_at": 4, "severe_at": 10, "max_score": 1000, "min_percentile": 0}, `
+  + `"clashes": {"flag_at": 0.4, "severe_at": 0.9, "max_score": 1000, "min_percentile": 0}}, `
+  + `"contacts": {"bonded_within": 3, "hydrogen_bond_allowance": 0.6}, `
+  + `"comparison": {"resolution_window": 0.25, "min_peers": 2}}`
+
+// Each of `rows` is the fields of a row for OW-MG-OW, apart from its types.
+fn expect_site(waters: [[F64; 3]], rows: [Str], peers: [Peer], expected: CommandResult) {
+  angles = rows.map(fields => `{"types": ["OW", "MG", "OW"], ` + fields + "}")
+  scenarios.run(main, autostart: false, () => {
+    write_file("site.json", site_json(waters))
+    write_file("tables.json", site_tables.replace("ROWS", angles.join(", ")))
+    write_file("peers.json", json.encode(peers))
+    write_file("criteria.json", site_criteria)
+    expect run_command("site.json {options}") == expected
+  })
+}
+
+const square = `"ideal": 90, "sigma": 5`
+
+test "a namesake is noted up to the edge of the window" with scenarios {
+  report = """
+    site: release
+
+             checked  found  score
+    bonds          3      0   0.00
+    angles         3      0   0.00
+    clashes        4      0   0.00
+    Not ranked: 1 earlier model within 0.250 Å of 1.800 Å resolution, and it takes 2.
+
+    """
+  (namesake, note) = each(
+    (peer("site", 2.05, 0), "Left out: 1 earlier model with this model's name.\n"),
+    (peer("site", 2.051, 0), ""),
+  )
+  waters = [[2.07, 0.0, 0.0], [0.0, 2.07, 0.0], [0.0, 0.0, 2.07]]
+  expect_site(waters, [square], [peer("p1", 1.7, 0), namesake], CommandResult {
+    exit_code: 0,
+    stdout: report + note,
   })
 }

@@ -207,9 +207,11 @@ fn plain_spots(inputs: Inputs, faults: [Fault]) -> List<Spot> {
 }
 
 fn plain_ranking(inputs: Inputs, scores: PerKind<Score>) -> Ranking {
-  peers = inputs.peers.filter(peer => peer.name != "model" and 1.75 <= peer.resolution <= 2.25)
+  in_window = inputs.peers.filter(peer => 1.75 <= peer.resolution <= 2.25)
+  peers = in_window.filter(peer => peer.name != "model")
+  is_namesake_left_out = peers.size < in_window.size
   if peers.size < max(inputs.criteria.comparison.min_peers, 1) {
-    return Ranking { comparable_count: peers.size, ranks: none }
+    return Ranking { comparable_count: peers.size, is_namesake_left_out, ranks: none }
   }
 
   ranks = per_kind(kind => {
@@ -217,7 +219,7 @@ fn plain_ranking(inputs: Inputs, scores: PerKind<Score>) -> Ranking {
     Rank { place: 1 + peers.size - no_better, percentile: 100 * no_better / peers.size }
   })
 
-  Ranking { comparable_count: peers.size, ranks }
+  Ranking { comparable_count: peers.size, is_namesake_left_out, ranks }
 }
 
 fn plain_report(inputs: Inputs) -> Report {

@@ -13,8 +13,11 @@ pub data Rank {
   percentile: Percentile,  // the share of them that score no better, rounded down
 }
 
-// `ranks` is none if too few models are comparable.
-pub data Ranking { comparable_count: Size, ranks: PerKind<Rank>? }
+pub data Ranking {
+  comparable_count: Size,
+  is_namesake_left_out: Bool,  // a peer would be comparable, but has the model's own name
+  ranks: PerKind<Rank>?,       // none if too few models are comparable
+}
 
 pub data RepeatedPeer { name: Text }
 
@@ -49,6 +52,19 @@ pub spec fn comparable_peers(
   peers.filter(
     peer => peer.name != name and -window <= peer.resolution.units - resolution.units <= window
   )
+}
+
+// Whether a peer that's within the window has the model's own name.
+pub spec fn has_namesake(
+  peers: [Peer],
+  name: Str,
+  resolution: Resolution,
+  comparison: Comparison,
+) -> Bool {
+  window = comparison.resolution_window.units
+  any peer in peers {
+    peer.name == name and -window <= peer.resolution.units - resolution.units <= window
+  }
 }
 
 // There are ranks exactly when enough models are comparable, and each is true to their scores.
@@ -92,25 +108,33 @@ pub fn rank_model(
     )
   }
 
+  claim if succeeds {
+    result.is_namesake_left_out == has_namesake(peers, name, resolution, comparison)
+  }
+
   claim fails == has_repeats(peers)
 
   refuse_repeats(peers)
-  comparable = peers.filter(
-    peer => peer.name != name
-      and (peer.resolution - resolution).abs() <= comparison.resolution_window
-  )
+  comparable = peers.filter(peer => peer.name != name and peer.is_near(resolution, comparison))
+  is_namesake_left_out =
+    peers.any(peer => peer.name == name and peer.is_near(resolution, comparison))
   if comparable.size < comparison.min_peers or comparable.is_empty() {
-    return Ranking { comparable_count: comparable.size, ranks: none }
+    return Ranking { comparable_count: comparable.size, is_namesake_left_out, ranks: none }
   }
 
   Ranking {
     comparable_count: comparable.size,
+    is_namesake_left_out,
     ranks: PerKind {
       bonds: rank(scores.bonds, :bond, comparable),
       angles: rank(scores.angles, :angle, comparable),
       clashes: rank(scores.clashes, :clash, comparable),
     },
   }
+}
+
+fn Peer.is_near(self, resolution: Resolution, comparison: Comparison) -> Bool {
+  (@resolution - resolution).abs() <= comparison.resolution_window
 }
 
 fn refuse_repeats(peers: [Peer]) {

@@ -33,12 +33,20 @@ test "a model is compared with the same kind of score" {
 
 test "models outside the window, and the model itself, don't count" {
   others = [peer("d", 1.749, 0), peer("e", 2.251, 0), peer("model", 2, 0)]
-  expect rank_among(three_peers() + others) == rank_among(three_peers())
+  expect rank_among(three_peers() + others)
+    == Ranking { ..rank_among(three_peers()), is_namesake_left_out: true }
   expect rank_among(three_peers() + others, min_peers: 4)
-    == Ranking { comparable_count: 3, ranks: none }
+    == Ranking { comparable_count: 3, is_namesake_left_out: true, ranks: none }
 }
 
-expect rank_among([], min_peers: 0) == Ranking { comparable_count: 0, ranks: none }
+test "a namesake is only said to be left out if it's within the window" {
+  expect rank_among([peer("model", each(1.75, 2.25), 0)]).is_namesake_left_out
+  expect rank_among(three_peers() + [peer("model", each(1.749, 2.251), 0)])
+    == rank_among(three_peers())
+}
+
+expect rank_among([], min_peers: 0)
+  == Ranking { comparable_count: 0, is_namesake_left_out: false, ranks: none }
 
 expect rank_among([peer("a", 2, 1), peer("b", 2, 1), peer("a", 2, 1)]) fails RepeatedPeer {
   name: "a",

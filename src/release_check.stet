@@ -67,6 +67,12 @@ pub fn check(model: Model, tables: Tables, peers: [Peer], criteria: Criteria) ->
     ranking.is_ranking(result.ranking, result.scores, comparable, criteria.comparison.min_peers)
   }
 
+  // The report says so exactly when a peer is left out for its name alone.
+  claim if succeeds {
+    result.ranking.is_namesake_left_out
+      == ranking.has_namesake(peers, model.name, model.resolution, criteria.comparison)
+  }
+
   // Each score is the findings per 1,000 of all that the model has.
   claim if succeeds { has_true_scores(result) }
   claim if succeeds {
@@ -196,6 +202,11 @@ fn assess(
   claim if succeeds {
     comparable = ranking.comparable_peers(peers, name, resolution, criteria.comparison)
     ranking.is_ranking(result.ranking, result.scores, comparable, criteria.comparison.min_peers)
+  }
+
+  claim if succeeds {
+    result.ranking.is_namesake_left_out
+      == ranking.has_namesake(peers, name, resolution, criteria.comparison)
   }
 
   checked: PerKind<Size> = PerKind {

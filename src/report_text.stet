@@ -14,6 +14,10 @@ pub fn render(report: Report, model: Model, criteria: Criteria) -> Text {
   for objection in report.objections { text.add("- {objection_words(objection, criteria)}\n") }
 
   text.add("\n{score_table(report)}{ranking_line(report, model, criteria)}\n")
+  if report.ranking.is_namesake_left_out {
+    text.add("Left out: 1 earlier model with this model's name.\n")  // No two peers share a name.
+  }
+
   for index, spot in report.spots {
     text.add("\nSpot {index + 1}: {spot_lines(spot, model, criteria)}")
   }

@@ -31,6 +31,16 @@ test "it takes one peer to rank a model, even if the minimum is 0" {
   expect text.ends_with("0 earlier models within 0.250 Å of 2.000 Å resolution, and it takes 1.\n")
 }
 
+test "a namesake that's left out is noted after the ranking, and before the spots" {
+  model = model_of([carbon(1), carbon(2, on_x_axis(3))])
+  peers = ["a", "b", "c", "model"].map(name => peer(name, 2, 0))
+  window = "within 0.250 Å of 2.000 Å resolution"
+  rest = "Left out: 1 earlier model with this model's name.\n\nSpot 1: "
+  expect text_for(model, peers).contains("Ranked against 3 earlier models {window}.\n{rest}")
+  expect text_for(model, peers[1..])
+    .contains("Not ranked: 2 earlier models {window}, and it takes 3.\n{rest}")
+}
+
 test "an objection gives the limit for its own kind" {
   var criteria = usual_criteria()
   criteria.limits.angles.max_score = 7
