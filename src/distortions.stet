@@ -10,12 +10,30 @@ pub spec fn is_distorted(measured: Distance, ideal: Ideal, limits: Limits) -> Bo
   1000 * (measured.units - ideal.value.units).abs() >= limits.flag_at.units * ideal.sigma.units
 }
 
+// An angle is only distorted if none of its ideals accounts for it.
+pub spec fn is_far_from_all(measured: Distance, ideals: [Ideal], limits: Limits) -> Bool {
+  every ideal in ideals { is_distorted(measured, ideal, limits) }
+}
+
+// In thousandths, as a report prints it.
+pub spec fn sigmas_between(measured: Distance, ideal: Ideal) -> Int {
+  1000 * (measured.units - ideal.value.units).abs() / ideal.sigma.units
+}
+
 // The finding gives this measurement, this ideal, and how many sigmas lie between them.
 pub spec fn states(found: Finding, measured: Distance, ideal: Ideal) -> Bool {
   found.measured == measured
     and found.expected == ideal.value
-    and found.deviation.units
-      == 1000 * (measured.units - ideal.value.units).abs() / ideal.sigma.units
+    and found.deviation.units == sigmas_between(measured, ideal)
+}
+
+// The finding states the ideal that's the fewest sigmas away, or the smallest of those that tie.
+pub spec fn states_nearest(found: Finding, measured: Distance, ideals: [Ideal]) -> Bool {
+  any ideal in ideals { states(found, measured, ideal) } and every other in ideals {
+    sigmas = sigmas_between(measured, other)
+    found.deviation.units < sigmas
+      or (found.deviation.units == sigmas and found.expected <= other.value)
+  }
 }
 
 // The measurements between the atoms at these indexes.
@@ -68,13 +86,17 @@ pub spec fn reports_angles(
       angle.first == i
         and angle.vertex == v
         and angle.last == j
-        and is_distorted(angle_at(positions, i, v, j), angle.ideal, limits)
+        and is_far_from_all(angle_at(positions, i, v, j), angle.ideals.value, limits)
     })
   }
     and every found in findings {
       found.kind != :angle or any angle in angles {
         found.atoms == [angle.first, angle.vertex, angle.last]
-          and states(found, angle_at(positions, angle.first, angle.vertex, angle.last), angle.ideal)
+          and states_nearest(
+            found,
+            angle_at(positions, angle.first, angle.vertex, angle.last),
+            angle.ideals.value,
+          )
       }
     }
 }
@@ -112,7 +134,7 @@ proof fn angle_findings_are_right(angles: [Angle], positions: [Point], limits: L
 // What `check_angle` gives. A proof about a list of angles needs a version that can't panic.
 pub spec fn angle_finding(angle: Angle, positions: [Point], limits: Limits) -> Finding? {
   measured = angle_at(positions, angle.first, angle.vertex, angle.last)
-  distortion(:angle, [angle.first, angle.vertex, angle.last], measured, angle.ideal, limits)
+  judge_angle(angle, measured, limits)
 }
 
 pub fn check_bond(bond: Bond, positions: [Point], limits: Limits) -> Finding? {
@@ -124,7 +146,20 @@ fn check_angle(angle: Angle, positions: [Point], limits: Limits) -> Finding? {
   claim result == angle_finding(angle, positions, limits)
 
   sides = geometry.triangle(positions[angle.first], positions[angle.vertex], positions[angle.last])
-  distortion(:angle, [angle.first, angle.vertex, angle.last], sides.angle(), angle.ideal, limits)
+  judge_angle(angle, sides.angle(), limits)
+}
+
+fn judge_angle(angle: Angle, measured: Degrees, limits: Limits) -> Finding? {
+  claim (result is not none) == is_far_from_all(measured, angle.ideals.value, limits)
+  claim if result is some(found) {
+    found.kind == :angle
+      and found.atoms == [angle.first, angle.vertex, angle.last]
+      and states_nearest(found, measured, angle.ideals.value)
+  }
+
+  nearest = angle.ideals.min_by(ideal => (sigmas_from_ideal(measured, ideal), ideal.value))
+    else panic("a row has an ideal of its own")
+  distortion(:angle, [angle.first, angle.vertex, angle.last], measured, nearest, limits)
 }
 
 fn distortion(

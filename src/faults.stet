@@ -28,7 +28,7 @@ proof fn angles_are_the_models(
     count_at(findings, :angle, [i, v, j])
       == Int(rules.is_distorted_angle(model, tables, criteria, i, v, j))
   } by {
-    if ideal_angle(model.identities(), tables, i, v, j) is some(ideal) {
+    if ideal_angles(model.identities(), tables, i, v, j) is some(ideals) {
       angle_is_judged_once(
         topology.angles,
         model.positions(),
@@ -36,7 +36,7 @@ proof fn angles_are_the_models(
         i,
         v,
         j,
-        ideal,
+        ideals,
       )
     }
   }
@@ -104,19 +104,23 @@ proof fn angle_is_judged_once(
   i: Size,
   v: Size,
   j: Size,
-  ideal: Ideal,
+  ideals: [Ideal],
 ) {
   require every angle in angles {
-    if angle.first == i and angle.vertex == v and angle.last == j { angle.ideal == ideal }
+    if angle.first == i and angle.vertex == v and angle.last == j { angle.ideals.value == ideals }
   }
 
   claim angles.count(angle => {
     angle.first == i
       and angle.vertex == v
       and angle.last == j
-      and distortions.is_distorted(distortions.angle_at(positions, i, v, j), angle.ideal, limits)
+      and distortions.is_far_from_all(
+        distortions.angle_at(positions, i, v, j),
+        angle.ideals.value,
+        limits,
+      )
   })
-    == if distortions.is_distorted(distortions.angle_at(positions, i, v, j), ideal, limits) {
+    == if distortions.is_far_from_all(distortions.angle_at(positions, i, v, j), ideals, limits) {
       count_angle(angles, i, v, j)
     } else {
       0

@@ -2,10 +2,10 @@
 import random { Rng }
 import ./criteria { Criteria, Hundredths, Limits, PerKind, Score }
 import ./fixtures { carbon, model_of, residue, simple_tables, usual_criteria }
-import ./geometry { FineLength, Point, Quantity }
+import ./geometry { Degrees, FineLength, Point, Quantity }
 import ./model { Atom, Model, Residue }
 import ./ranking { Peer }
-import ./tables { AngleRow, LengthRow, Tables }
+import ./tables { AngleRow, FurtherIdeal, LengthRow, Sigma, Tables }
 
 pub data Inputs { model: Model, tables: Tables, peers: List<Peer>, criteria: Criteria }
 
@@ -57,22 +57,45 @@ fn full_tables(edit rng: Rng) -> Tables {
     for j, last in type_names[..i + 1] {
       var ends: List<(Text, Text)> = [(first, last), (last, first)]
       rng.shuffle(edit ends)
-      for (a, b) in ends[..1 + rng.below(2)] {
+      ends.truncate(1 + rng.below(2))
+      for (a, b) in ends {
         tables.lengths.push(LengthRow {
           types: (a, b),
           ideal: 1.5,
           sigma: Quantity.units(20 + 5 * (i + j)),
         })
+      }
 
-        for k, vertex in type_names {
-          sigma = Quantity(2 + i + j + 2 * k)
-          tables.angles.push(AngleRow { types: (a, vertex, b), ideal: 90, sigma })
+      for k, vertex in type_names {
+        row = random_angle_row(edit rng, (first, vertex, last), Quantity(2 + i + j + 2 * k))
+        for (a, b) in ends {
+          tables.angles.push(AngleRow { ..shuffled(edit rng, row), types: (a, vertex, b) })
         }
       }
     }
   }
 
   tables
+}
+
+// Most rows have an ideal of 90°, and some have others. Those of 45° and 135° can tie.
+fn random_angle_row(edit rng: Rng, types: (Text, Text, Text), sigma: Sigma) -> AngleRow {
+  if rng.below(16) == 0 {
+    return AngleRow { types, ideal: 45, sigma, also: [FurtherIdeal { ideal: 135, sigma }] }
+  }
+
+  var others: List<Degrees> = [0, 45, 100, 180]
+  rng.shuffle(edit others)
+  also =
+    others[..rng.below(3)].map(ideal => FurtherIdeal { ideal, sigma: Quantity(1 + rng.below(9)) })
+  AngleRow { types, ideal: 90, sigma, also }
+}
+
+// The same ideals in a random order, so any of them may be the row's own.
+pub fn shuffled(edit rng: Rng, row: AngleRow) -> AngleRow {
+  var ideals = row.also + [FurtherIdeal { ideal: row.ideal, sigma: row.sigma }]
+  rng.shuffle(edit ideals)
+  AngleRow { ..row, ideal: ideals[0].ideal, sigma: ideals[0].sigma, also: copy ideals[1..] }
 }
 
 // Atoms make residues in twos. Some residues differ only by an insertion code, or by their chain.

@@ -42,6 +42,7 @@ pub proof fn no_bad_bond_is_released(
 }
 
 // Take any two listed bonds that meet, with ends in one conformation, and any row for their types.
+// The verdict is at least as strict as one of the row's ideals calls for.
 pub proof fn no_bad_angle_is_released(
   model: Model,
   tables: Tables,
@@ -63,16 +64,24 @@ pub proof fn no_bad_angle_is_released(
     row.types == (a.atom_type, b.atom_type, c.atom_type)
       or row.types == (c.atom_type, b.atom_type, a.atom_type)
 
-  spec gap = (distortions.angle_at(model.positions(), i, vertex, j).units - row.ideal.units).abs()
+  spec measured = distortions.angle_at(model.positions(), i, vertex, j).units
+  spec limits = criteria.limits.angles
   claim if check(model, tables, peers, criteria) returns report {
-    is_strict_enough(report.verdict, gap, row.sigma.units, criteria.limits.angles)
+    is_strict_enough(report.verdict, (measured - row.ideal.units).abs(), row.sigma.units, limits)
+      or any other in row.also {
+        is_strict_enough(
+          report.verdict,
+          (measured - other.ideal.units).abs(),
+          other.sigma.units,
+          limits,
+        )
+      }
   }
 
-  if check(model, tables, peers, criteria) returns report {
-    prove ideal_angle(model.identities(), tables, i, vertex, j)
-      == Ideal { value: row.ideal, sigma: row.sigma }
+  if check(model, tables, peers, criteria) returns _ {
+    prove ideal_angles(model.identities(), tables, i, vertex, j) is some(ideals)
+      and are_same_ideals(ideals, row.ideals())
     prove is_angle(model.identities(), model.bonds, i, vertex, j)
-    findings_take_effect(report, criteria, :angle, [i, vertex, j], gap, row.sigma.units)
   }
 }
 

@@ -1,5 +1,6 @@
 // These tests run the real main on a simulated machine that has the files in sample/.
 import server/scenarios { CommandResult, read_file, run_command, write_file }
+import ./criteria { PerKind }
 import ./fixtures { peer }
 
 const samples = embed "../sample/"
@@ -101,6 +102,12 @@ test "a value that's out of range or misspelled gets no verdict" with scenarios 
       `tables.json: "atom_types[0]": line 3: the name at column 37 isn't allowed here. `
         + "Did you mean is_donor?",
     ),
+    (
+      "tables.json",
+      `"sigma": 0.019`,
+      `"sigma": 0.019, "also": []`,
+      `tables.json: "lengths[0]": line 11: the name at column 64 isn't allowed here`,
+    ),
   )
   expect_refusal(name, from, to, message)
 }
@@ -196,6 +203,16 @@ fn expect_site(waters: [[F64; 3]], rows: [Str], peers: [Peer], expected: Command
 }
 
 const square = `"ideal": 90, "sigma": 5`
+const square_or_straight = square + `, "also": [{"ideal": 180, "sigma": 6}]`
+
+const octahedron: List<[F64; 3]> = [
+  [2.07, 0.0, 0.0],
+  [-2.07, 0.0, 0.0],
+  [0.0, 2.07, 0.0],
+  [0.0, -2.07, 0.0],
+  [0.0, 0.0, 2.07],
+  [0.0, 0.0, -2.07],
+]
 
 test "a namesake is noted up to the edge of the window" with scenarios {
   report = """
@@ -213,8 +230,100 @@ test "a namesake is noted up to the edge of the window" with scenarios {
     (peer("site", 2.051, 0), ""),
   )
   waters = [[2.07, 0.0, 0.0], [0.0, 2.07, 0.0], [0.0, 0.0, 2.07]]
-  expect_site(waters, [square], [peer("p1", 1.7, 0), namesake], CommandResult {
-    exit_code: 0,
-    stdout: report + note,
+  expect_site(
+    waters,
+    [each(square, square + `, "also": []`)],
+    [peer("p1", 1.7, 0), namesake],
+    CommandResult { exit_code: 0, stdout: report + note },
+  )
+}
+
+test "a perfect octahedral site is released" with scenarios {
+  stdout = """
+    site: release
+
+             checked  found  score
+    bonds          6      0   0.00
+    angles        15      0   0.00
+    clashes        7      0   0.00
+    Not ranked: 0 earlier models within 0.250 Å of 1.800 Å resolution, and it takes 2.
+
+    """
+  expect_site(octahedron, [square_or_straight], [], CommandResult { exit_code: 0, stdout })
+}
+
+test "each angle of a bent site is judged against its nearest ideal" with scenarios {
+  stdout = """
+    site: release with explanations
+
+             checked  found   score  place  percentile
+    bonds          6      0    0.00      1         100
+    angles        15      3  200.00      2          50
+    clashes        7      0    0.00      1         100
+    Ranked against 2 earlier models within 0.250 Å of 1.800 Å resolution.
+    Left out: 1 earlier model with this model's name.
+
+    Spot 1: A/MG301, W/HOH1, W/HOH2, W/HOH3, W/HOH4
+      angle W/HOH1/O A/MG301/MG W/HOH3/O: 64.995°, 5.001 σ from 90.000°
+      angle W/HOH1/O A/MG301/MG W/HOH4/O: 115.005°, 5.001 σ from 90.000°
+      angle W/HOH1/O A/MG301/MG W/HOH2/O: 154.995°, 4.167 σ from 180.000°
+
+    """
+  var waters = copy octahedron
+  waters[0] = [1.876, 0.875, 0.0]
+  worse = Peer {
+    name: "p2",
+    resolution: 1.9,
+    scores: PerKind { bonds: 0, angles: 250, clashes: 0 },
+  }
+
+  peers = [peer("p1", 1.7, 0), peer("site", 1.8, 0), worse]
+  expect_site(waters, [square_or_straight], peers, CommandResult { exit_code: 3, stdout })
+}
+
+// A site of two waters, whose one angle is a finding with this measurement.
+fn expect_angle(second_water: [F64; 3], rows: [Str], measurement: Str) {
+  stdout = """
+    site: release with explanations
+
+             checked  found    score
+    bonds          2      0     0.00
+    angles         1      1  1000.00
+    clashes        3      0     0.00
+    Not ranked: 0 earlier models within 0.250 Å of 1.800 Å resolution, and it takes 2.
+
+    Spot 1: A/MG301, W/HOH1, W/HOH2
+      angle W/HOH1/O A/MG301/MG W/HOH2/O: {measurement}
+
+    """
+  expect_site([octahedron[0], second_water], rows, [], CommandResult { exit_code: 3, stdout })
+}
+
+test "an ideal that's more degrees away can be fewer sigmas away" with scenarios {
+  row = square + `, "also": [{"ideal": 180, "sigma": 10}]`
+  expect_angle([-1.331, 1.586, 0.0], [row], "130.004°, 4.999 σ from 180.000°")
+}
+
+test "a tie goes to the smaller ideal, though the first row starts with the larger" with scenarios {
+  rows = [
+    `"ideal": 180, "sigma": 5, "also": [{"ideal": 90, "sigma": 5}]`,
+    `"ideal": 90, "sigma": 5, "also": [{"ideal": 180, "sigma": 5}]`,
+  ]
+  expect_angle([-1.464, 1.464, 0.0], rows, "135.000°, 9.000 σ from 90.000°")
+}
+
+test "a row that lacks another's further ideal disagrees with it" with scenarios {
+  stderr = "release-check: the tables have rows for OW-MG-OW that disagree\n"
+  expect_site(octahedron, [square_or_straight, square], [], CommandResult { exit_code: 2, stderr })
+}
+
+test "a row that gives an ideal twice is refused, even if the model has no angles" with scenarios {
+  repeated = each(`90, "sigma": 8`, `90.000, "sigma": 5`, `180, "sigma": 6`, `180, "sigma": 7`)
+  row = square + `, "also": [{"ideal": 180, "sigma": 6}, {"ideal": ` + repeated + "}]"
+  earlier_rows = each(0, 1)
+  stderr = "release-check: tables.json: \"angles[{earlier_rows}]\": gives the same ideal twice\n"
+  expect_site(octahedron[..each(1, 6)], [square, row][1 - earlier_rows..], [], CommandResult {
+    exit_code: 2,
+    stderr,
   })
 }

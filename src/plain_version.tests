@@ -8,6 +8,7 @@ import ./model { Atom, Model, Residue }
 import ./ranking { Rank, Ranking }
 import ./release_check { Report }
 import ./spots { Spot }
+import ./tables { AngleRow }
 import ./verdict { Objection, Verdict }
 
 // A measurement, whether it's flagged or not. The numbers are in thousandths.
@@ -71,6 +72,14 @@ fn bond_faults(inputs: Inputs) -> List<Fault> {
   faults
 }
 
+// The deviation from each of the row's ideals, with that ideal. The one that counts comes first.
+fn deviations(measured: Int, row: AngleRow) -> List<(Int, Int)> {
+  ideals = row.also.map(other => (other.ideal, other.sigma)) + [(row.ideal, row.sigma)]
+  ideals
+    .map(((ideal, sigma)) => (1000 * (measured - ideal.units).abs() / sigma.units, ideal.units))
+    .sorted()
+}
+
 fn angle_faults(inputs: Inputs) -> List<Fault> {
   var faults = List<Fault>()
   for v, vertex in inputs.model.atoms {
@@ -84,8 +93,8 @@ fn angle_faults(inputs: Inputs) -> List<Fault> {
         ]
         row = inputs.tables.angles.first_where(row => either_way.has(row.types))
           else panic("the tables are full")
-        (measured, expected) = (angle(a, vertex, b), row.ideal.units)
-        deviation = 1000 * (measured - expected).abs() / row.sigma.units
+        measured = angle(a, vertex, b)
+        (deviation, expected) = deviations(measured, row)[0]
         faults.push(Fault { kind: :angle, atoms: [i, v, j], measured, expected, deviation })
       }
     }
@@ -279,7 +288,7 @@ test "the library agrees with the plain version" (seed: u64) {
 }
 
 // The comparison says nothing about a case that never turns up, and these are the rare ones.
-test "the two agree on models that have tied spots, insertion codes, water and broken chains" {
+test "the two agree on models that have ties, insertion codes, water, broken chains and further ideals" {
   var seen = Set<Text>()
   for seed in 0..300 {
     inputs = random_inputs(u64(seed))
@@ -297,11 +306,17 @@ test "the two agree on models that have tied spots, insertion codes, water and b
 
       if fault.kind == :clash and a.atom_type == "W" and b.atom_type == "W" { seen.add("water") }
 
+      if fault.kind == :angle and fault.expected == 180_000 { seen.add("further ideal") }
+      if fault.kind == :angle and fault.measured == 90_000 and fault.expected == 45_000 {
+        seen.add("tied ideals")
+      }
+
       // Bonds would join these two, if it weren't for their conformations.
       joined = serials_within(inputs.model, a, inputs.criteria.contacts.bonded_within)
       if fault.kind == :clash and joined.has(b.serial) { seen.add("broken chain") }
     }
   }
 
-  expect seen.keys().sorted() == ["broken chain", "insertion", "tie", "water"]
+  expect seen.keys().sorted()
+    == ["broken chain", "further ideal", "insertion", "tie", "tied ideals", "water"]
 }

@@ -11,8 +11,8 @@ import ./model { Model, Resolution }
 import ./ranking { Peer, Ranking }
 import ./rules
 import ./spots { Spot }
-import ./tables { AngleRow, AtomType, Ideal, LengthRow, Tables, type_in }
-import ./topology { Angle, Bond, Topology, count_angle, count_bond, ideal_angle, is_angle }
+import ./tables { AngleRow, AtomType, Ideal, LengthRow, Tables, are_same_ideals, type_in }
+import ./topology { Angle, Bond, Topology, count_angle, count_bond, ideal_angles, is_angle }
 import ./turns { Move }
 import ./verdict { Objection, Verdict }
 

@@ -1,5 +1,6 @@
+import random
 import ./fixtures { carbon, model_of, on_x_axis, peer, simple_tables, usual_criteria }
-import ./generated { random_inputs }
+import ./generated { random_inputs, shuffled }
 import ./geometry { Coordinate }
 import ./model { Atom }
 
@@ -112,6 +113,18 @@ test "a model that's turned and shifted gets the same report" (
   for edit atom in moved.atoms { atom.position = move_point(atom.position, turns, shift) }
 
   expect check(moved, inputs.tables, inputs.peers, inputs.criteria)
+    == check(inputs.model, inputs.tables, inputs.peers, inputs.criteria)
+}
+
+test "the order of rows, and of a row's ideals, never changes a report" (seed: u64, order: u64) {
+  inputs = random_inputs(seed)
+  var rng = random.new(order), reordered = copy inputs.tables
+  rng.shuffle(edit reordered.atom_types)
+  rng.shuffle(edit reordered.lengths)
+  rng.shuffle(edit reordered.angles)
+  for edit row in reordered.angles { row = shuffled(edit rng, row) }
+
+  expect check(inputs.model, reordered, inputs.peers, inputs.criteria)
     == check(inputs.model, inputs.tables, inputs.peers, inputs.criteria)
 }
 

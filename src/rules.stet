@@ -2,12 +2,12 @@
 // these definitions, which are never run, and mustn't call the code that they judge.
 import ./bonding { is_listed }
 import ./criteria { Criteria }
-import ./distortions { angle_at, is_distorted, length_at, states }
+import ./distortions { angle_at, is_distorted, is_far_from_all, length_at, states, states_nearest }
 import ./finding { Finding, count_at }
 import ./model { Model, are_rivals, is_present }
 import ./ranking { Peer }
 import ./tables { Tables, type_in }
-import ./topology { ideal_angle, ideal_length, is_angle, is_bond }
+import ./topology { ideal_angles, ideal_length, is_angle, is_bond }
 
 // Whether the inputs get a verdict. Neither the coordinates nor the criteria have a say in it.
 pub spec fn are_acceptable(model: Model, tables: Tables, peers: [Peer]) -> Bool {
@@ -54,8 +54,8 @@ pub spec fn is_distorted_angle(
   j: Int,
 ) -> Bool {
   is_angle(model.identities(), model.bonds, i, vertex, j)
-    and ideal_angle(model.identities(), tables, i, vertex, j) is some(ideal)
-    and is_distorted(angle_at(model.positions(), i, vertex, j), ideal, criteria.limits.angles)
+    and ideal_angles(model.identities(), tables, i, vertex, j) is some(ideals)
+    and is_far_from_all(angle_at(model.positions(), i, vertex, j), ideals, criteria.limits.angles)
 }
 
 // Each distorted bond is among the findings exactly once, with its own numbers, and no other is.
@@ -90,8 +90,8 @@ pub spec fn has_the_angles(
     and every found in findings {
       if found.kind == :angle {
         found.atoms is [i, v, j]
-          and ideal_angle(model.identities(), tables, i, v, j) is some(ideal)
-          and states(found, angle_at(model.positions(), i, v, j), ideal)
+          and ideal_angles(model.identities(), tables, i, v, j) is some(ideals)
+          and states_nearest(found, angle_at(model.positions(), i, v, j), ideals)
       }
     }
 }

@@ -14,13 +14,30 @@ pub fn AtomType.can_hydrogen_bond(self, other: AtomType) -> Bool {
 
 // A row holds in both directions. An angle's vertex is its second type.
 pub data LengthRow { types: (Text, Text), ideal: Distance, sigma: Sigma }
-pub data AngleRow { types: (Text, Text, Text), ideal: Degrees, sigma: Sigma }
+
+pub data AngleRow {
+  types: (Text, Text, Text),
+  ideal: Degrees,
+  sigma: Sigma,
+  also: List<FurtherIdeal> = [],
+} where are_distinct(ideal, also), "gives the same ideal twice"
+
+// The same three types can have several angles, as the 90° and 180° of an octahedral metal site.
+pub data FurtherIdeal { ideal: Degrees, sigma: Sigma }
+
+fn are_distinct(ideal: Degrees, also: [FurtherIdeal]) -> Bool {
+  others = Set.of(also.map(further => further.ideal))
+  others.size == also.size and not others.has(ideal)
+}
 
 pub data Tables { atom_types: List<AtomType>, lengths: List<LengthRow>, angles: List<AngleRow> }
 
 pub Tables is Json
 
 pub data Ideal { value: Distance, sigma: Sigma }
+
+// A row's ideals. All the angles of that row share one list.
+pub type Ideals = Frozen<List<Ideal>>
 
 // What the tables say. Claims compare the Dictionary with these, so they mustn't share its code.
 pub spec fn type_in(rows: [AtomType], name: Str) -> AtomType? {
@@ -32,9 +49,17 @@ pub spec fn length_in(rows: [LengthRow], a: Str, b: Str) -> Ideal? {
   Ideal { value: row.ideal, sigma: row.sigma }
 }
 
-pub spec fn angle_in(rows: [AngleRow], a: Str, vertex: Str, b: Str) -> Ideal? {
-  row = try rows.first_where(row => row.is_for(a, vertex, b))
-  Ideal { value: row.ideal, sigma: row.sigma }
+pub spec fn angle_in(rows: [AngleRow], a: Str, vertex: Str, b: Str) -> [Ideal]? {
+  (try rows.first_where(row => row.is_for(a, vertex, b))).ideals()
+}
+
+pub spec fn AngleRow.ideals(self) -> [Ideal] {
+  [Ideal { value: @ideal, sigma: @sigma }]
+    + @also.map(further => Ideal { value: further.ideal, sigma: further.sigma })
+}
+
+pub spec fn are_same_ideals(a: [Ideal], b: [Ideal]) -> Bool {
+  every ideal in a { b.has(ideal) } and every ideal in b { a.has(ideal) }
 }
 
 pub spec fn LengthRow.is_for(self, a: Str, b: Str) -> Bool {
@@ -62,7 +87,7 @@ pub spec fn lengths_agree(rows: [LengthRow]) -> Bool {
 
 pub spec fn angles_agree(rows: [AngleRow]) -> Bool {
   every a in rows, b in rows {
-    if a.is_for(b.types.0, b.types.1, b.types.2) { a.ideal == b.ideal and a.sigma == b.sigma }
+    if a.is_for(b.types.0, b.types.1, b.types.2) { are_same_ideals(a.ideals(), b.ideals()) }
   }
 }
 
@@ -82,7 +107,7 @@ pub TableError is Shown {
 pub type Dictionary {
   atom_types: Map<Text, AtomType>,
   lengths: Map<(Text, Text), Ideal>,
-  angles: Map<(Text, Text, Text), Ideal>,
+  angles: Map<(Text, Text, Text), Ideals>,
 }
 
 // Each lookup gives what a search of the tables would.
@@ -145,7 +170,7 @@ fn index_lengths(rows: [LengthRow]) -> Map<(Text, Text), Ideal> {
   index
 }
 
-fn index_angles(rows: [AngleRow]) -> Map<(Text, Text, Text), Ideal> {
+fn index_angles(rows: [AngleRow]) -> Map<(Text, Text, Text), Ideals> {
   claim succeeds == angles_agree(rows)
   claim if succeeds {
     every a: Text, vertex: Text, b: Text {
@@ -153,7 +178,7 @@ fn index_angles(rows: [AngleRow]) -> Map<(Text, Text, Text), Ideal> {
     }
   }
 
-  var index = Map<(Text, Text, Text), Ideal>()
+  var index = Map<(Text, Text, Text), Ideals>()
   for at, row in rows {
     invariant angles_agree(rows[..at])
     invariant every a: Text, b: Text, c: Text {
@@ -161,15 +186,24 @@ fn index_angles(rows: [AngleRow]) -> Map<(Text, Text, Text), Ideal> {
     }
 
     (first, vertex, last) = row.types
-    ideal = Ideal { value: row.ideal, sigma: row.sigma }
-    if index.get_or_insert((first, vertex, last), ideal) != ideal {
+    ideals = list_ideals(row)
+    kept = copy index.get_or_insert((first, vertex, last), ideals)
+    if Set.of(kept.value) != Set.of(ideals.value) {
       fail TableError.conflicting_rows("{first}-{vertex}-{last}")
     }
 
-    index[(last, vertex, first)] = ideal
+    index[(last, vertex, first)] = kept
   }
 
   index
+}
+
+fn list_ideals(row: AngleRow) -> Ideals {
+  claim result.value == row.ideals()
+
+  var ideals: List<Ideal> = [Ideal { value: row.ideal, sigma: row.sigma }]
+  ideals.append(row.also.map(further => Ideal { value: further.ideal, sigma: further.sigma }))
+  Frozen.of(ideals)
 }
 
 pub fn Dictionary.atom_type(self, name: Str) -> AtomType {
@@ -180,6 +214,6 @@ pub fn Dictionary.length(self, first: Str, last: Str) -> Ideal {
   @lengths.get((first, last)) else fail TableError.missing_row("{first}-{last}")
 }
 
-pub fn Dictionary.angle(self, first: Str, vertex: Str, last: Str) -> Ideal {
+pub fn Dictionary.angle(self, first: Str, vertex: Str, last: Str) -> Ideals {
   @angles.get((first, vertex, last)) else fail TableError.missing_row("{first}-{vertex}-{last}")
 }

@@ -11,7 +11,7 @@ test "a row is found from either end" {
   expect dictionary.atom_type("C").radius == 1.7
   expect dictionary.length("C", "O") == Ideal { value: 1.231, sigma: 0.02 }
   expect dictionary.length("O", "C") == Ideal { value: 1.231, sigma: 0.02 }
-  expect dictionary.angle("O", "C", "N") == Ideal { value: 123, sigma: 1.6 }
+  expect dictionary.angle("O", "C", "N").value == [Ideal { value: 123, sigma: 1.6 }]
 }
 
 test "a missing row is named" {
@@ -37,9 +37,25 @@ test "an angle's row may be repeated from the other end, but not contradicted" {
   var tables = small_tables()
   tables.angles.push(AngleRow { types: ("O", "C", "N"), ideal: 123, sigma: 1.6 })
   tables.angles.push(AngleRow { types: ("C", "N", "O"), ideal: 100, sigma: 1 })  // another vertex
-  expect Dictionary.of(tables).angle("N", "C", "O").value == 123
+  expect Dictionary.of(tables).angle("N", "C", "O").value == [Ideal { value: 123, sigma: 1.6 }]
 
   tables.angles[1].ideal = 124
+  expect Dictionary.of(tables) fails :conflicting_rows("O-C-N")
+}
+
+test "rows agree if they have the same ideals with the same sigmas, in any order" {
+  var tables = small_tables()
+  tables.angles[0].also = [FurtherIdeal { ideal: 180, sigma: 6 }]
+  also: List<FurtherIdeal> = [FurtherIdeal { ideal: 123, sigma: 1.6 }]
+  row = AngleRow { types: ("O", "C", "N"), ideal: 180, sigma: 6, also }
+  tables.angles.push(row)
+  expect Dictionary.of(tables).angle("O", "C", "N").size == 2
+
+  tables.angles[1] = each(
+    AngleRow { ..row, also: [] },
+    AngleRow { ..row, also: also + [FurtherIdeal { ideal: 90, sigma: 6 }] },
+    AngleRow { ..row, sigma: 1.6, also: [FurtherIdeal { ideal: 123, sigma: 6 }] },
+  )
   expect Dictionary.of(tables) fails :conflicting_rows("O-C-N")
 }
 
@@ -47,6 +63,10 @@ test "a row that can't be measured against is refused" {
   row = each(
     `{"types":["N","C","O"],"ideal":123,"sigma":0}`,
     `{"types":["N","C","O"],"ideal":181,"sigma":1}`,
+    `{"types":["N","C","O"],"ideal":123,"sigma":1,"also":[{"ideal":90,"sigma":0}]}`,
+    `{"types":["N","C","O"],"ideal":123,"sigma":1,"also":[{"ideal":180.001,"sigma":1}]}`,
+    `{"types":["N","C","O"],"ideal":123,"sigma":1,"also":[{"ideal":-0.001,"sigma":1}]}`,
+    `{"types":["N","C","O"],"ideal":123,"sigma":1,"also":[{"ideal":90}]}`,
     `{"types":["N","C"],"ideal":123,"sigma":1}`,
   )
   expect json.decode<Tables>(

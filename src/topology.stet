@@ -1,10 +1,10 @@
 // A model's chemistry, matched with the tables. It holds no coordinates.
 import ./bonding { Bonding, is_listed }
 import ./model { Identity, SerialPair, are_rivals }
-import ./tables { AtomType, Dictionary, Ideal, Tables, angle_in, length_in, type_in }
+import ./tables { AtomType, Dictionary, Ideal, Ideals, Tables, angle_in, length_in, type_in }
 
 pub data Bond { first: Size, second: Size, ideal: Ideal }
-pub data Angle { first: Size, vertex: Size, last: Size, ideal: Ideal }
+pub data Angle { first: Size, vertex: Size, last: Size, ideals: Ideals }
 
 // `atom_types[i]` is the row for atom i.
 pub type Topology {
@@ -39,7 +39,13 @@ pub spec fn ideal_length(atoms: [Identity], tables: Tables, i: Int, j: Int) -> I
   length_in(tables.lengths, (try atoms.get(i)).atom_type, (try atoms.get(j)).atom_type)
 }
 
-pub spec fn ideal_angle(atoms: [Identity], tables: Tables, i: Int, vertex: Int, j: Int) -> Ideal? {
+pub spec fn ideal_angles(
+  atoms: [Identity],
+  tables: Tables,
+  i: Int,
+  vertex: Int,
+  j: Int,
+) -> [Ideal]? {
   (a, b, c) = (try atoms.get(i), try atoms.get(vertex), try atoms.get(j))
   angle_in(tables.angles, a.atom_type, b.atom_type, c.atom_type)
 }
@@ -61,7 +67,9 @@ pub spec fn covers_bonds(atoms: [Identity], bonds: [SerialPair], tables: Tables)
 
 pub spec fn covers_angles(atoms: [Identity], bonds: [SerialPair], tables: Tables) -> Bool {
   every i: Size, vertex: Size, j: Size {
-    if is_angle(atoms, bonds, i, vertex, j) { ideal_angle(atoms, tables, i, vertex, j) is not none }
+    if is_angle(atoms, bonds, i, vertex, j) {
+      ideal_angles(atoms, tables, i, vertex, j) is not none
+    }
   }
 }
 
@@ -82,7 +90,7 @@ pub spec fn bonds_match_rows(list: [Bond], atoms: [Identity], tables: Tables) ->
 
 pub spec fn angles_match_rows(list: [Angle], atoms: [Identity], tables: Tables) -> Bool {
   every angle in list {
-    ideal_angle(atoms, tables, angle.first, angle.vertex, angle.last) == angle.ideal
+    ideal_angles(atoms, tables, angle.first, angle.vertex, angle.last) == angle.ideals.value
   }
 }
 
@@ -206,9 +214,9 @@ fn list_angles(
 
         last = partners[to]
         if not atoms[first].coexists_with(atoms[last]) { continue }
-        ideal =
+        ideals =
           dictionary.angle(atoms[first].atom_type, atoms[vertex].atom_type, atoms[last].atom_type)
-        angles.push(Angle { first, vertex, last, ideal })
+        angles.push(Angle { first, vertex, last, ideals })
       }
     }
   }

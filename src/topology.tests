@@ -14,7 +14,8 @@ test "each bond and angle is listed once, with its ideal" {
   topology = topology_of(star())
   expect topology.bonds.map(bond => (bond.first, bond.second)) == [(0, 1), (1, 2), (1, 3)]
   expect corners(star()) == [(0, 1, 2), (0, 1, 3), (2, 1, 3)]
-  expect topology.bonds[0].ideal.value == 1.5 and topology.angles[0].ideal.value == 90
+  expect topology.bonds[0].ideal.value == 1.5
+    and topology.angles[0].ideals.map(ideal => ideal.value) == [90]
 }
 
 test "there's no angle between alternate conformations" {
