@@ -1,5 +1,6 @@
 import ./fixtures { on_x_axis }
 import ./geometry { Coordinate }
+import ./tables { IdealList }
 
 const limits = Limits { flag_at: 4, severe_at: 10, max_score: 100, min_percentile: 10 }
 
@@ -10,7 +11,7 @@ fn bond_findings(length: Coordinate) -> List<Finding> {
 
 fn angle_findings(
   last: Point,
-  ideals: List<Ideal> = [Ideal { value: 90, sigma: 2 }],
+  ideals: IdealList = [Ideal { value: 90, sigma: 2 }],
 ) -> List<Finding> {
   angle = Angle { first: 0, vertex: 1, last: 2, ideals: Frozen.of(ideals) }
   distorted_angles([angle], [on_x_axis(1), on_x_axis(0), last], limits)
@@ -30,7 +31,7 @@ test "an angle is flagged by its deviation in degrees" {
 }
 
 // The ideal and the deviation of each finding for an angle of 135°, whichever ideal is given first.
-fn judged_against(take ideals: List<Ideal>) -> List<(Quantity, Quantity)> {
+fn judged_against(take ideals: IdealList) -> List<(Quantity, Quantity)> {
   if each(false, true) { ideals.reverse() }
   angle_findings(Point { x: -1, y: 0, z: 1 }, ideals)
     .map(found => (found.expected, found.deviation))

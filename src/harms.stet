@@ -42,7 +42,7 @@ pub proof fn no_bad_bond_is_released(
 }
 
 // Take any two listed bonds that meet, with ends in one conformation, and any row for their types.
-// The verdict is at least as strict as one of the row's ideals calls for.
+// Their angle is a finding exactly when it misses every ideal of that row.
 pub proof fn no_bad_angle_is_released(
   model: Model,
   tables: Tables,
@@ -64,24 +64,71 @@ pub proof fn no_bad_angle_is_released(
     row.types == (a.atom_type, b.atom_type, c.atom_type)
       or row.types == (c.atom_type, b.atom_type, a.atom_type)
 
-  spec measured = distortions.angle_at(model.positions(), i, vertex, j).units
-  spec limits = criteria.limits.angles
+  spec measured = distortions.angle_at(model.positions(), i, vertex, j)
+  spec is_flagged = misses_every_ideal(measured, row, criteria.limits.angles.flag_at.units)
+  spec is_severe = misses_every_ideal(measured, row, criteria.limits.angles.severe_at.units)
   claim if check(model, tables, peers, criteria) returns report {
-    is_strict_enough(report.verdict, (measured - row.ideal.units).abs(), row.sigma.units, limits)
-      or any other in row.also {
-        is_strict_enough(
-          report.verdict,
-          (measured - other.ideal.units).abs(),
-          other.sigma.units,
-          limits,
-        )
-      }
+    count_at(report.findings(), :angle, [i, vertex, j]) == Int(is_flagged)
+      and (not is_flagged or report.verdict != :release)
+      and (not is_severe or report.verdict == :revise)
   }
 
-  if check(model, tables, peers, criteria) returns _ {
+  if check(model, tables, peers, criteria) returns report {
+    prove is_angle(model.identities(), model.bonds, i, vertex, j)
     prove ideal_angles(model.identities(), tables, i, vertex, j) is some(ideals)
       and are_same_ideals(ideals, row.ideals())
-    prove is_angle(model.identities(), model.bonds, i, vertex, j)
+    if ideal_angles(model.identities(), tables, i, vertex, j) is some(ideals) {
+      row_has_the_ideals(row, ideals, measured, criteria.limits.angles.flag_at.units)
+      row_has_the_ideals(row, ideals, measured, criteria.limits.angles.severe_at.units)
+      prove count_at(report.findings(), :angle, [i, vertex, j]) == Int(is_flagged)
+      prove if is_severe { is_flagged } by {
+        severe_implies_flagged(measured, row, criteria.limits.angles)
+      }
+
+      prove is_fair(report, criteria)
+      prove if is_flagged {
+        any found in report.findings() { found.kind == :angle and found.atoms == [i, vertex, j] }
+      }
+
+      prove every found in report.findings() {
+        if is_severe and found.kind == :angle and found.atoms == [i, vertex, j] {
+          found.deviation >= criteria.limits.angles.severe_at
+        }
+      } by {
+        deviation_reaches(found, measured, ideals, criteria.limits.angles.severe_at.units)
+      }
+    }
+  }
+}
+
+// Whether the angle is at least `sigmas` thousandths of a sigma from each ideal of the row.
+spec fn misses_every_ideal(measured: Degrees, row: AngleRow, sigmas: Int) -> Bool {
+  1000 * (measured.units - row.ideal.units).abs() >= sigmas * row.sigma.units
+    and every other in row.also {
+      1000 * (measured.units - other.ideal.units).abs() >= sigmas * other.sigma.units
+    }
+}
+
+proof fn row_has_the_ideals(row: AngleRow, ideals: [Ideal], measured: Degrees, sigmas: Int) {
+  require are_same_ideals(ideals, row.ideals())
+  claim misses_every_ideal(measured, row, sigmas) == every ideal in ideals {
+    1000 * (measured.units - ideal.value.units).abs() >= sigmas * ideal.sigma.units
+  }
+
+  prove ideals.has(Ideal { value: row.ideal, sigma: row.sigma })
+  prove every other in row.also { ideals.has(Ideal { value: other.ideal, sigma: other.sigma }) }
+}
+
+proof fn severe_implies_flagged(measured: Degrees, row: AngleRow, limits: Limits) {
+  require misses_every_ideal(measured, row, limits.severe_at.units)
+  claim misses_every_ideal(measured, row, limits.flag_at.units)
+}
+
+proof fn deviation_reaches(found: Finding, measured: Degrees, ideals: [Ideal], sigmas: Int) {
+  claim if distortions.states_nearest(found, measured, ideals) and every ideal in ideals {
+    1000 * (measured.units - ideal.value.units).abs() >= sigmas * ideal.sigma.units
+  } {
+    found.deviation.units >= sigmas
   }
 }
 

@@ -6,7 +6,7 @@ import ./clashes { reports_clashes }
 import ./criteria { Criteria, Kind, Limits, PerKind, Score }
 import ./distortions { angle_finding, check_bond, reports_angles, reports_bonds }
 import ./finding { Finding, count_at, name_real_atoms }
-import ./geometry { Point }
+import ./geometry { Degrees, Point }
 import ./model { Model, Resolution }
 import ./ranking { Peer, Ranking }
 import ./rules

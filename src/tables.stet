@@ -37,7 +37,8 @@ pub Tables is Json
 pub data Ideal { value: Distance, sigma: Sigma }
 
 // A row's ideals. All the angles of that row share one list.
-pub type Ideals = Frozen<List<Ideal>>
+pub type Ideals = Frozen<IdealList>
+pub type IdealList = List<Ideal> where not it.is_empty()
 
 // What the tables say. Claims compare the Dictionary with these, so they mustn't share its code.
 pub spec fn type_in(rows: [AtomType], name: Str) -> AtomType? {
@@ -59,7 +60,7 @@ pub spec fn AngleRow.ideals(self) -> [Ideal] {
 }
 
 pub spec fn are_same_ideals(a: [Ideal], b: [Ideal]) -> Bool {
-  every ideal in a { b.has(ideal) } and every ideal in b { a.has(ideal) }
+  every ideal: Ideal { a.has(ideal) == b.has(ideal) }
 }
 
 pub spec fn LengthRow.is_for(self, a: Str, b: Str) -> Bool {
@@ -115,7 +116,7 @@ pub spec fn Dictionary.is_index_of(self, tables: Tables) -> Bool {
   every name: Text { @atom_types.get(name) == type_in(tables.atom_types, name) }
     and every a: Text, b: Text { @lengths.get((a, b)) == length_in(tables.lengths, a, b) }
     and every a: Text, vertex: Text, b: Text {
-      @angles.get((a, vertex, b)) == angle_in(tables.angles, a, vertex, b)
+      @angles.get((a, vertex, b))?.value == angle_in(tables.angles, a, vertex, b)
     }
 }
 
@@ -174,7 +175,7 @@ fn index_angles(rows: [AngleRow]) -> Map<(Text, Text, Text), Ideals> {
   claim succeeds == angles_agree(rows)
   claim if succeeds {
     every a: Text, vertex: Text, b: Text {
-      result.get((a, vertex, b)) == angle_in(rows, a, vertex, b)
+      result.get((a, vertex, b))?.value == angle_in(rows, a, vertex, b)
     }
   }
 
@@ -182,13 +183,13 @@ fn index_angles(rows: [AngleRow]) -> Map<(Text, Text, Text), Ideals> {
   for at, row in rows {
     invariant angles_agree(rows[..at])
     invariant every a: Text, b: Text, c: Text {
-      index.get((a, b, c)) == angle_in(rows[..at], a, b, c)
+      index.get((a, b, c))?.value == angle_in(rows[..at], a, b, c)
     }
 
     (first, vertex, last) = row.types
     ideals = list_ideals(row)
     kept = copy index.get_or_insert((first, vertex, last), ideals)
-    if Set.of(kept.value) != Set.of(ideals.value) {
+    if not have_same_members(kept.value, ideals.value) {
       fail TableError.conflicting_rows("{first}-{vertex}-{last}")
     }
 
@@ -201,9 +202,15 @@ fn index_angles(rows: [AngleRow]) -> Map<(Text, Text, Text), Ideals> {
 fn list_ideals(row: AngleRow) -> Ideals {
   claim result.value == row.ideals()
 
-  var ideals: List<Ideal> = [Ideal { value: row.ideal, sigma: row.sigma }]
+  var ideals: IdealList = [Ideal { value: row.ideal, sigma: row.sigma }]
   ideals.append(row.also.map(further => Ideal { value: further.ideal, sigma: further.sigma }))
   Frozen.of(ideals)
+}
+
+fn have_same_members(a: [Ideal], b: [Ideal]) -> Bool {
+  claim result == are_same_ideals(a, b)
+
+  Set.of(a) == Set.of(b)
 }
 
 pub fn Dictionary.atom_type(self, name: Str) -> AtomType {
