@@ -1,5 +1,5 @@
 // The library's entry point: `check` judges a model against an institute's release criteria.
-part faults, harms, moving
+part faults, harms, moving, reordering
 
 import ./bonding { Bonding }
 import ./clashes { reports_clashes }
@@ -11,7 +11,9 @@ import ./model { Model, Resolution }
 import ./ranking { Peer, Ranking }
 import ./rules
 import ./spots { Spot }
-import ./tables { AngleRow, AtomType, Ideal, LengthRow, Tables, are_same_ideals, type_in }
+import ./tables {
+  AngleRow, AtomType, Ideal, LengthRow, Tables, angle_in, are_same_ideals, length_in, type_in,
+}
 import ./topology { Angle, Bond, Topology, count_angle, count_bond, ideal_angles, is_angle }
 import ./turns { Move }
 import ./verdict { Objection, Verdict }
