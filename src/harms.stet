@@ -81,11 +81,7 @@ pub proof fn no_bad_angle_is_released(
       row_has_the_ideals(row, ideals, measured, criteria.limits.angles.flag_at.units)
       row_has_the_ideals(row, ideals, measured, criteria.limits.angles.severe_at.units)
       prove count_at(report.findings(), :angle, [i, vertex, j]) == Int(is_flagged)
-      prove if is_severe { is_flagged } by {
-        severe_implies_flagged(measured, row, criteria.limits.angles)
-      }
-
-      prove is_fair(report, criteria)
+      prove if is_severe { is_flagged }
       prove if is_flagged {
         any found in report.findings() { found.kind == :angle and found.atoms == [i, vertex, j] }
       }
@@ -115,13 +111,7 @@ proof fn row_has_the_ideals(row: AngleRow, ideals: [Ideal], measured: Degrees, s
     1000 * (measured.units - ideal.value.units).abs() >= sigmas * ideal.sigma.units
   }
 
-  prove ideals.has(Ideal { value: row.ideal, sigma: row.sigma })
   prove every other in row.also { ideals.has(Ideal { value: other.ideal, sigma: other.sigma }) }
-}
-
-proof fn severe_implies_flagged(measured: Degrees, row: AngleRow, limits: Limits) {
-  require misses_every_ideal(measured, row, limits.severe_at.units)
-  claim misses_every_ideal(measured, row, limits.flag_at.units)
 }
 
 proof fn deviation_reaches(found: Finding, measured: Degrees, ideals: [Ideal], sigmas: Int) {

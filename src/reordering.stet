@@ -103,7 +103,6 @@ proof fn bond_is_kept(
   require rules.has_the_bonds(others, model, reordered, criteria)
   claim others.has(found)
 
-  prove count_at(findings, :bond, found.atoms) > 0
   prove count_at(others, :bond, found.atoms) > 0
 }
 
@@ -124,16 +123,12 @@ proof fn angle_is_kept(
   prove count_at(findings, :angle, found.atoms) > 0
 
   if found.atoms is [i, v, j]
-      and ideal_angles(model.identities(), tables, i, v, j) is some(ideals) {
-    prove rules.is_distorted_angle(model, tables, criteria, i, v, j)
-    prove ideal_angles(model.identities(), reordered, i, v, j) is some(other_ideals)
-      and are_same_ideals(ideals, other_ideals)
-    if ideal_angles(model.identities(), reordered, i, v, j) is some(other_ideals) {
-      measured = distortions.angle_at(model.positions(), i, v, j)
-      nearest_ignores_order(found, measured, ideals, other_ideals, criteria.limits.angles)
-      prove rules.is_distorted_angle(model, reordered, criteria, i, v, j)
-      prove count_at(others, :angle, [i, v, j]) > 0
-    }
+      and ideal_angles(model.identities(), tables, i, v, j) is some(ideals)
+      and ideal_angles(model.identities(), reordered, i, v, j) is some(other_ideals) {
+    measured = distortions.angle_at(model.positions(), i, v, j)
+    nearest_ignores_order(found, measured, ideals, other_ideals, criteria.limits.angles)
+    prove rules.is_distorted_angle(model, reordered, criteria, i, v, j)
+    prove count_at(others, :angle, [i, v, j]) > 0
   }
 }
 
@@ -171,6 +166,5 @@ proof fn clash_is_kept(
   require rules.has_the_clashes(others, model, reordered, criteria)
   claim others.has(found)
 
-  prove count_at(findings, :clash, found.atoms) > 0
   prove count_at(others, :clash, found.atoms) > 0
 }
