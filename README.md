@@ -38,9 +38,15 @@ their numbers are only illustrations.
 | File | It holds |
 |-|-|
 | Model | A `name`, a `resolution`, the `atoms`, and the `bonds` as pairs of serial numbers. An atom may have an `alternate` conformation, named by letters or digits, and its residue an `insertion` code. |
-| Tables | A radius for each atom type, and whether it's a hydrogen-bond donor or acceptor (mark polar hydrogens as donors). An `ideal` and a `sigma` for each length and angle, by atom types. |
+| Tables | A radius for each atom type, and whether it's a hydrogen-bond donor or acceptor (mark polar hydrogens as donors). An `ideal` and a `sigma` for each length and angle, by atom types. An angle may have further ideals, in `also`. |
 | Peers | The `name`, `resolution` and three `scores` of each earlier model. |
 | Criteria | The `limits` for bonds, angles and clashes, and the settings for `contacts` and `comparison`, as below. |
+
+This row lets an octahedral metal site pass, which has angles of both 90° and 180°:
+
+```json
+{"types": ["OW", "MG", "OW"], "ideal": 90, "sigma": 5, "also": [{"ideal": 180, "sigma": 6}]}
+```
 
 ## The library
 
@@ -64,7 +70,8 @@ pub fn worst_spot(model: Model, tables: Tables, peers: [Peer], criteria: Criteri
 ## How a model is judged
 
 - **A bond or an angle** is a finding if it's at least `flag_at` sigmas from its ideal. Every two
-  bonds that meet make an angle.
+  bonds that meet make an angle. One that has several ideals is judged against the one that it's the
+  fewest sigmas from, to three places, and a tie goes to the smaller ideal.
 - **A clash** is two atoms whose radii overlap by at least `flag_at` ångströms. A donor and an
   acceptor get the `hydrogen_bond_allowance` taken off first. Atoms that are joined by
   `bonded_within` bonds or fewer don't clash. Atoms of different alternates are never there
@@ -75,17 +82,39 @@ pub fn worst_spot(model: Model, tables: Tables, peers: [Peer], criteria: Criteri
 - **A score** is the findings per 1,000 bonds, per 1,000 angles or, for clashes, per 1,000 atoms.
 - **A peer is comparable** if its resolution is within `resolution_window` of the model's. With at
   least `min_peers` of those, each score gets a place, and a percentile, which is the share of them
-  that score no better.
+  that score no better. A peer with the model's own name isn't compared. If it's within the window,
+  the report says that it was left out, which in the library is `ranking.is_namesake_left_out`.
 - **The verdict** is revise if a finding is severe, a score is over `max_score` or a percentile is
   under `min_percentile`. Otherwise it's release with explanations if there's any trouble spot, and
   release if there's none.
 
-NOTES.md has the finer rules and the open questions.
+NOTES.md has the finer rules.
+
+## Limits
+
+- **The list of bonds is taken on trust.** An atom that has lost its bonds and drifted away is no
+  finding.
+- **A mirror image gets the same report,** though its amino acids have the wrong hand.
+- **A whole chain of bonds in one conformation is enough** to keep two atoms from clashing. So where
+  a disulfide is half broken, one cysteine's CB can't clash with the other's sulfur.
+- **A model that's turned and then rounded is another model.** Rounding to three places moves atoms
+  against each other by up to 0.002 Å, which can change the verdict if a measurement is right at a
+  threshold. So can any turn of a model that has more than three places.
+- **A model that can't be ranked isn't held back for that.** If leaving out a namesake leaves too
+  few peers, a low rank no longer calls for a revision.
+- **Alternates with different residue names are two residues,** so the findings of SER 5 and PRO 5
+  can be in two spots.
+- **No model is refused for its cost.** One of 2.5 million atoms took 5 seconds and 2 GB. Every
+  clash is listed, so atoms that are piled in one place cost the square of their number: 3,000 of
+  them took 2.4 seconds and 1.7 GB, and 5,000 took 4.8 GB. 100 atoms that are all bonded to each
+  other, and overlap 100 more, took 7 seconds at a `bonded_within` of 3, and far longer at 4. Each
+  angle is tried against every ideal of its row, so 20,000 angles with 180,001 each took 22 seconds.
 
 ## What's proved, and what's only tested
 
-The claims are on `check`, and in src/harms.stet and src/moving.stet. They compare the report with
-the model, tables, peers and criteria themselves, by the definitions that src/rules.stet gathers.
+The claims are on `check`, and in src/harms.stet, src/moving.stet and src/reordering.stet. They
+compare the report with the model, tables, peers and criteria themselves, by the definitions that
+src/rules.stet gathers.
 
 These are proved, for all inputs:
 
@@ -95,11 +124,14 @@ These are proved, for all inputs:
 - **Clashes.** Each pair of atoms that's a clash, as described above, is reported exactly once, and
   no other pair is. Two atoms that the model lists as bonded are never a clash.
 - **Bonds and angles.** Each is judged against its own row of the tables. Each distorted one is
-  reported exactly once, and no other is. Every finding gives its own measurement, ideal and
-  deviation.
+  reported exactly once, and no other is. An angle is a finding exactly when it's at least `flag_at`
+  sigmas from every one of its ideals. Every finding gives its own measurement, ideal and deviation,
+  and an angle's ideal is the nearest, as described above.
+- **The order of the tables.** The order of rows, and of a row's ideals, never changes whether the
+  inputs are refused, or any finding or its numbers.
 - **Scores and ranks.** The counts, scores, places and percentiles are as described above. There's
   no ranking when fewer models are comparable than the minimum, or none is, and otherwise there is
-  one.
+  one. The library's report says that a namesake was left out exactly when one is within the window.
 - **The verdict.** A model is released outright exactly when it has no distorted bond, distorted
   angle or clash. It has to be revised exactly when a finding is severe, a score is over its limit
   or a percentile is under its minimum. The report gives each such reason, and no other.
@@ -113,31 +145,27 @@ These are proved, for all inputs:
 
 The proofs stop here:
 
-- The model's list of bonds is taken on trust. An atom that has lost its bonds and drifted away is
-  no finding.
+- They take the list of bonds on trust, and don't cover a turn that's rounded to fewer places, as
+  the limits above say.
 - An angle is worked out from its triangle's three sides in floats, by `Triangle.checked_angle`.
   That formula is only tested, against another one. The sides are proved, as is every distance.
 - `check` is proved not to crash, with three exceptions, which are checked at run time: that formula
   giving an angle outside 0° to 180°, a score overflowing, which takes 92 trillion findings, and a
   recursion through at most four bonds running out of stack. It can also run out of memory.
-- A model that's turned and rounded to fewer places, or that had more than three to begin with, may
-  get another verdict if a measurement is right at a threshold. See NOTES.md.
 
 These are only tested:
 
 - That findings which nothing links are in different spots, the residues that a spot lists, the
   order of tied spots, and the order of a spot's findings and of the reasons.
+- That the order of the tables changes nothing else in a report, such as the order of its spots.
 - Which error a refusal gives.
 - The command: reading the files and their coordinates, printing the report, and the exit codes.
 
-The ranges of the inputs, the names of alternates, and that a model has an atom, are checked at run
-time as they're read.
+The ranges of the inputs, the names of alternates, that a model has an atom, and that no row gives
+an ideal twice, are checked at run time as they're read. They're rules of the types, so a caller of
+the library can't build a value that breaks one, and panics if it tries.
 
 Whole reports are compared, field by field, with a slow, plain version on random models. Those
-include water, insertion codes, tied spots, and alternates that break a chain of bonds. A script
-runs a model of 255,000 atoms. The results haven't been compared with another validation
-program's.
-
-A model of 2.5 million atoms took 5 seconds and 2 GB. Every clash is listed, so atoms that are
-piled in one place cost the square of their number: 3,000 of them took 2.4 seconds and 1.7 GB.
-Atoms with dozens of bonds each are slow too. See NOTES.md.
+include water, insertion codes, tied spots, tied ideals, and alternates that break a chain of bonds.
+Scripts run a model of 255,000 atoms, and rows of 180,001 ideals. The results haven't been compared
+with another validation program's.
