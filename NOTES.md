@@ -2,7 +2,12 @@
 
 ## Open questions about the spec
 
-There are none.
+1. Is there a gap where the numbering jumps and the two residues have no bond to measure? That
+   happens if the tail or the head is a missing atom, or if they're in different alternates. Today
+   there is, since none of their bonds is 2.500 Å or less. If a template has no tail or no head, as
+   water's hasn't, there's no gap.
+2. Where chains are interleaved, which end of a gap gives its place "in the file's order"? Today
+   it's the first line of the residue before the gap, and then that of the one after it.
 
 ## Rules that must always hold
 
@@ -15,6 +20,10 @@ There are none.
 6. Every finding is in exactly one trouble spot, and the most important spot comes first.
 7. An angle is a finding exactly when it's at least `flag_at` sigmas from every one of its ideals.
 8. The order of the tables' rows, and of a row's ideals, never changes a report.
+9. Every ATOM and HETATM line of a PDB file is judged as exactly one atom, or the file is refused.
+10. Two atoms of a PDB file are bonded exactly when a template, the chain, an SSBOND or a LINK says
+    so, by the rules in README.md.
+11. But for its gaps, a PDB file's report is that of the same model in JSON.
 
 ## Other rules that a user would notice
 
@@ -29,8 +38,8 @@ There are none.
 - An angle is judged against the ideal that it's the fewest sigmas from, to the three places that a
   report prints. A tie goes to the smaller ideal. It's one angle checked and one finding at most,
   whose deviation from that ideal decides its severity and weight.
-- The list of bonds is taken on trust, so a missing bond is no finding. A mirror image has the same
-  lengths and angles, and gets the same report.
+- A JSON model's list of bonds is taken on trust, as are templates, so a bond that's missing from
+  either is no finding. A mirror image has the same lengths and angles, and gets the same report.
 - A bond that's listed twice is one bond. A bond from an atom to itself, to an unknown atom or
   between different alternates is refused. So are a repeated serial number and a model with no
   atoms.
@@ -66,3 +75,20 @@ There are none.
   its insertion code has a digit.
 - A field that the format doesn't have is refused, and no criterion has a default.
 - No model is refused for the time or memory that it takes.
+- A PDB file's columns count bytes, and a byte order mark is dropped. A line that's ignored may be in
+  any encoding, but an atom whose names aren't UTF-8 is refused, as it is in JSON.
+- A line that starts with ATOM is an atom even if its serial number has spilled into columns 5 and
+  6. Atoms after END or ENDMDL count too. A CR alone doesn't end a line, so a file that has an atom
+  straight after one is refused.
+- A number in a PDB file is a plain decimal. One that's blank, has an exponent or is out of range is
+  bad, and so is a residue number that isn't whole.
+- The file's resolution is the first word after `REMARK   2 RESOLUTION.`, on the first such line
+  where that's a valid one. `NOT APPLICABLE` is none.
+- A file name's leading dot doesn't start an extension.
+- Any TER ends every chain, whichever it names. A water or a ligand is a position like any other, so
+  one that's listed in the middle of its chain breaks the chain there.
+- SSBOND and LINK name a residue by its name too. An alternate in a LINK matches only that alternate,
+  and not an atom that has none. Symmetry codes are compared as text, and nothing else is read from
+  a line that's skipped for them.
+- The error for what the templates lack names each residue name once, and each pair of a residue
+  name and an atom name once. It doesn't list the atoms of a residue that has no template.
