@@ -1,0 +1,118 @@
+// Reads the lines of a PDB file, by the columns of format 3.3. Lines and columns count from 1.
+import ./geometry { Coordinate, FineLength, Point, Quantity }
+import ./model { Alternate, Residue, Resolution }
+
+pub data AtomName { residue: Residue, name: Text }
+
+// An ATOM or HETATM line.
+pub data AtomRecord { line_number: Int, id: AtomName, alternate: Alternate, position: Point }
+
+pub data Records { atoms: List<AtomRecord> = [], resolution: Resolution? = none }
+
+pub table Problem | message: Str {
+  cut_short       | "an atom's line ends before column 54"
+  bad_number      | "the residue number isn't a whole number"
+  bad_coordinate  | "a coordinate isn't a number from -100000 to 100000"
+  bad_alternate   | "an alternate must be a letter, a digit or blank"
+  not_utf8        | "a name isn't UTF-8"
+  hidden_atom     | "an atom follows a CR, but lines must end in LF or CRLF"
+  second_model    | "there's a second MODEL, and only one can be judged"
+}
+
+pub data LineError { line_number: Int, problem: Problem }
+
+pub LineError is Shown {
+  fn text(self) -> Text { "line {@line_number}: {@problem.message}" }
+}
+
+// A byte order mark would hide the first line's name.
+fn lines_of(contents: [u8]) -> List<[u8]> {
+  (contents.strip_prefix("\u{feff}") else contents).lines()
+}
+
+pub fn Records.of(contents: [u8]) -> Records {
+  var records = Records {}, has_model = false
+  for at, line in lines_of(contents) {
+    line_number = at + 1
+    if hides_an_atom(line) { fail LineError { line_number, problem: :hidden_atom } }
+
+    name = columns(line, 1, 6)
+    if is_atom(line) {
+      atom = read_atom(line, line_number) catch problem { fail LineError { line_number, problem } }
+      records.atoms.push(atom)
+    } else if name == "MODEL" {
+      if has_model { fail LineError { line_number, problem: :second_model } }
+      has_model = true
+    } else if records.resolution is none {
+      records.resolution = resolution_in(line)
+    }
+  }
+
+  records
+}
+
+// Both ends are included, and columns past the end of the line are blank.
+fn columns(line: [u8], first: Size, last: Size) -> [u8] {
+  require 1 <= first <= last
+
+  line[min(first - 1, line.size)..min(last, line.size)].trim_chars(" ")
+}
+
+// A serial number of six or seven digits spills into the columns after ATOM.
+fn is_atom(line: [u8]) -> Bool {
+  if line.starts_with("ATOM") { return not (line.size > 4 and line[4].is_letter()) }
+  line.starts_with("HETATM") or columns(line, 1, 6) == "ATOM"
+}
+
+// A file whose lines end in CR alone is one long line, and could be judged by its first atom.
+fn hides_an_atom(line: [u8]) -> Bool {
+  line.cut('\r').1 is some(rest) and rest.split('\r').any(part => is_atom(part))
+}
+
+fn read_atom(line: [u8], line_number: Int) -> AtomRecord {
+  if line.size < 54 { fail Problem.cut_short }
+  AtomRecord {
+    line_number,
+    id: read_atom_name(line),
+    alternate: read_alternate(line),
+    position: Point {
+      x: coordinate_in(columns(line, 31, 38)) else fail Problem.bad_coordinate,
+      y: coordinate_in(columns(line, 39, 46)) else fail Problem.bad_coordinate,
+      z: coordinate_in(columns(line, 47, 54)) else fail Problem.bad_coordinate,
+    },
+  }
+}
+
+fn read_atom_name(line: [u8]) -> AtomName {
+  residue = Residue {
+    name: read_text(line, 18, 20),
+    chain: read_text(line, 22, 22),
+    number: columns(line, 23, 26).to_int() else fail Problem.bad_number,
+    insertion: read_text(line, 27, 27),
+  }
+
+  AtomName { residue, name: read_text(line, 13, 16) }
+}
+
+fn read_alternate(line: [u8]) -> Alternate {
+  Alternate.of(read_text(line, 17, 17)) else fail Problem.bad_alternate
+}
+
+fn read_text(line: [u8], first: Size, last: Size) -> Text {
+  require 1 <= first <= last
+
+  columns(line, first, last).utf8() else fail Problem.not_utf8
+}
+
+fn coordinate_in(field: [u8]) -> Coordinate? { Coordinate.of(try decimal_in<FineLength>(field)) }
+
+fn resolution_in(line: [u8]) -> Resolution? {
+  rest = try line.strip_prefix("REMARK   2 RESOLUTION.")
+  Resolution.of(try decimal_in<Quantity>(try rest.words().first()))
+}
+
+// The format has no exponents.
+fn decimal_in<D: Decimal>(field: [u8]) -> D? {
+  if field.has('e') or field.has('E') { return none }
+  D.read(try field.utf8())
+}

@@ -1,0 +1,104 @@
+const serine = "ATOM      7  OG BSER H-100A   -200.000-198.542   0.708  0.50 20.00           O"
+
+// The line, with other text from this column on.
+fn overwritten(line: Str, column: Int, text: Str) -> Text {
+  line[..column - 1] + text + line[column - 1 + text.size..]
+}
+
+fn serine_at(line_number: Int) -> AtomRecord {
+  residue = Residue { chain: "H", number: -100, insertion: "A", name: "SER" }
+  AtomRecord {
+    line_number,
+    id: AtomName { residue, name: "OG" },
+    alternate: "B",
+    position: Point { x: -200, y: -198.542, z: 0.708 },
+  }
+}
+
+test "an atom is read by its columns, whatever its serial number and its line's end" {
+  start = each("ATOM      7", "HETATM99999", "ATOM  *****", "ATOM 100000", "ATOM1000000", " ATOM")
+  line = overwritten(serine, 1, start)[..each(54, serine.size)] + each("", "\n", "\r\n")
+  expect Records.of(line).atoms == [serine_at(1)]
+}
+
+test "every field may be full" {
+  line = "HETATM123456HD211A1BCD1234E678-123.4561234.567-0.00001999999"
+  residue = Residue { chain: "D", number: 1234, insertion: "E", name: "A1B" }
+  expect Records.of(line).atoms == [
+    AtomRecord {
+      line_number: 1,
+      id: AtomName { residue, name: "HD21" },
+      alternate: "1",
+      position: Point { x: -123.456, y: 1234.567, z: -0.00001 },
+    },
+  ]
+}
+
+test "a blank alternate, chain or insertion code is none" {
+  atom = Records.of(overwritten(serine, 17, " SER     1 ")).atoms[0]
+  expect atom.alternate == "" and atom.id.residue == Residue { chain: "", number: 1, name: "SER" }
+}
+
+test "other lines are ignored, in any encoding, and hide no atom" {
+  others = "\nANISOU    7\nATOMIC\nCONECT    1    2\nMODEL        1\nENDMDL\nEND\n"
+  contents = concat(["\u{feff}{serine}\nAUTHOR    M".bytes, [0xdc], others.bytes, serine.bytes])
+  expect Records.of(contents).atoms == [serine_at(1), serine_at(9)]
+}
+
+test "an atom's line that's cut short is refused" {
+  expect Records.of("HEADER\r\n" + serine[..each(4..54)] + each("", "\r\n")) fails LineError {
+    line_number: 2,
+    problem: :cut_short,
+  }
+}
+
+test "a bad coordinate is refused" {
+  bad = each("", "-", ".", "nan", "inf", "1e1", "1.0 0", "1,000", "********", "100000.1", "\t1.0")
+  expect Records.of(overwritten(serine, each(31, 39, 47), bad.pad_start(8))) fails LineError {
+    line_number: 1,
+    problem: :bad_coordinate,
+  }
+}
+
+test "a bad residue number, alternate or name is refused" {
+  expect Records.of(overwritten(serine, 23, each("    ", "A000", " 1.0", " 1 2"))) fails LineError {
+    line_number: 1,
+    problem: :bad_number,
+  }
+
+  expect Records.of(overwritten(serine, 17, each(".", "?", "\t"))) fails LineError {
+    line_number: 1,
+    problem: :bad_alternate,
+  }
+
+  expect Records.of(overwritten(serine, 22, "é")) fails LineError {
+    line_number: 1,
+    problem: :not_utf8,
+  }
+}
+
+test "a file whose lines end in CR isn't judged by its first atom" {
+  expect Records.of("{serine}\rTER\r{serine}\r") fails LineError {
+    line_number: 1,
+    problem: :hidden_atom,
+  }
+}
+
+test "a second MODEL is refused, even if it's empty" {
+  expect Records.of("MODEL        1\n{serine}\nENDMDL\nMODEL") fails LineError {
+    line_number: 4,
+    problem: :second_model,
+  }
+}
+
+fn resolution_of(contents: Str) -> Resolution? { Records.of(contents).resolution }
+
+test resolution_of {
+  "REMARK   2\nREMARK   2 RESOLUTION.    1.80 ANGSTROMS.\nREMARK   3" => 1.8
+  "REMARK   2 RESOLUTION. 2.5 ANGSTROMS."                             => 2.5
+  "REMARK   2 RESOLUTION. 1.0\nREMARK   2 RESOLUTION. 2.0"            => 1
+  "REMARK   2 RESOLUTION. NOT APPLICABLE."                            => none
+  "REMARK   2 RESOLUTION.    0.00 ANGSTROMS."                         => none
+  "REMARK   2 RESOLUTION.  1.8001 ANGSTROMS."                         => none
+  "REMARK   3 RESOLUTION.    1.80 ANGSTROMS."                         => none
+}
