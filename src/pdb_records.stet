@@ -17,6 +17,7 @@ pub table Problem | message: Str {
   not_utf8        | "a name isn't UTF-8"
   hidden_atom     | "an atom follows a CR, but lines must end in LF or CRLF"
   second_model    | "there's a second MODEL, and only one can be judged"
+  repeated_atom   | "an earlier atom has this residue and name, and can be there with it"
 }
 
 pub data LineError { line_number: Int, problem: Problem }

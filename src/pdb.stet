@@ -1,0 +1,67 @@
+// Makes a model from a PDB file and the templates of its residues.
+import ./model { Atom, Model, Resolution }
+import ./pdb_bonds
+import ./pdb_records { AtomRecord, Records }
+import ./templates { Catalog, Template }
+
+// Each kind is named once, in the file's order. An atom is named after its residue, as in ALA/OXT.
+pub data Unknowns { residues: List<Text>, atoms: List<Text> }
+
+pub type PdbError = no_atoms | no_resolution | unknown(Unknowns)
+
+pub PdbError is Shown {
+  fn text(self) -> Text {
+    match self {
+      :no_atoms => "a model needs at least one atom"
+      :no_resolution => "REMARK 2 gives no resolution, and none was supplied"
+      :unknown(unknowns) => {
+        lacking = unknowns.residues.map(name => "residue {name}")
+          + unknowns.atoms.map(name => "atom {name}")
+        "the templates have no {lacking.join(", no ")}"
+      }
+    }
+  }
+}
+
+// `contents` may be text or bytes. A `resolution` overrides the file's. Each atom's serial number
+// is the number of its line.
+pub fn read_model(
+  contents: [u8],
+  name: Str,
+  templates: [Template],
+  resolution: Resolution? = none,
+) -> Model {
+  catalog = Catalog.of(templates)
+  records = Records.of(contents)
+  if records.atoms.is_empty() { fail PdbError.no_atoms }
+  chosen = resolution else records.resolution else fail PdbError.no_resolution
+  atoms = typed_atoms(records.atoms, catalog)
+  bonds = pdb_bonds.find_bonds(records, catalog).map(((i, j)) => (atoms[i].serial, atoms[j].serial))
+  Model { name, resolution: chosen, atoms, bonds }
+}
+
+fn typed_atoms(records: [AtomRecord], catalog: Catalog) -> List<Atom> {
+  records.map(record => Atom {
+    serial: record.line_number,
+    residue: record.id.residue,
+    name: record.id.name,
+    atom_type: catalog.atom_type(record.id.residue.name, record.id.name)
+      else fail PdbError.unknown(unknowns_in(records, catalog)),
+    alternate: record.alternate,
+    position: record.position,
+  })
+}
+
+fn unknowns_in(records: [AtomRecord], catalog: Catalog) -> Unknowns {
+  var residues = Set<Text>(), atoms = Set<Text>()
+  for record in records {
+    (residue, atom) = (record.id.residue.name[..], record.id.name[..])
+    if catalog.template(residue) is none {
+      residues.add(residue)
+    } else if catalog.atom_type(residue, atom) is none {
+      atoms.add("{residue}/{atom}")
+    }
+  }
+
+  Unknowns { residues: residues.keys(), atoms: atoms.keys() }
+}
