@@ -1,8 +1,11 @@
 // Makes a model from a PDB file and the templates of its residues.
 import ./model { Atom, Model, Resolution }
-import ./pdb_bonds
+import ./pdb_bonds { Gap }
 import ./pdb_records { AtomRecord, Records }
 import ./templates { Catalog, Template }
+
+// The gaps are in the file's order. They're for the report, and have no say in the verdict.
+pub data Reading { model: Model, gaps: List<Gap> }
 
 // Each kind is named once, in the file's order. An atom is named after its residue, as in ALA/OXT.
 pub data Unknowns { residues: List<Text>, atoms: List<Text> }
@@ -30,14 +33,15 @@ pub fn read_model(
   name: Str,
   templates: [Template],
   resolution: Resolution? = none,
-) -> Model {
+) -> Reading {
   catalog = Catalog.of(templates)
   records = Records.of(contents)
   if records.atoms.is_empty() { fail PdbError.no_atoms }
   chosen = resolution else records.resolution else fail PdbError.no_resolution
   atoms = typed_atoms(records.atoms, catalog)
-  bonds = pdb_bonds.find_bonds(records, catalog).map(((i, j)) => (atoms[i].serial, atoms[j].serial))
-  Model { name, resolution: chosen, atoms, bonds }
+  connections = pdb_bonds.connect(records, catalog)
+  bonds = connections.bonds.map(((i, j)) => (atoms[i].serial, atoms[j].serial))
+  Reading { model: Model { name, resolution: chosen, atoms, bonds }, gaps: connections.gaps }
 }
 
 fn typed_atoms(records: [AtomRecord], catalog: Catalog) -> List<Atom> {

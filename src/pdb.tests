@@ -9,17 +9,21 @@ fn atom(id: Str, x: Quantity = 0) -> Text {
   "ATOM      1 {id.pad_end(18)}{x.text().pad_start(8)}   0.000   0.000"
 }
 
-fn read_lines(lines: [Text], resolution: Resolution? = 2) -> Model {
+fn read_lines(lines: [Text], resolution: Resolution? = 2) -> Reading {
   read_model(lines.join("\n"), "model", json.decode_strict<List<Template>>(shipped), resolution)
 }
 
 // By line numbers, with each bond once.
 fn bonds_in(lines: [Text]) -> List<(Int, Int)> {
-  Set.of(read_lines(lines).bonds.map(((a, b)) => (min(a, b), max(a, b)))).keys().sorted()
+  Set.of(read_lines(lines).model.bonds.map(((a, b)) => (min(a, b), max(a, b)))).keys().sorted()
+}
+
+fn gaps_in(lines: [Text]) -> List<Text> {
+  read_lines(lines).gaps.map(gap => "{gap.before.label()} {gap.after.label()}")
 }
 
 test "an atom is typed by its residue's template, and numbered by its line" {
-  model = read_lines(["HEADER", atom(" O   ALA A   1"), atom(" O   HOH A   2")])
+  model = read_lines(["HEADER", atom(" O   ALA A   1"), atom(" O   HOH A   2")]).model
   expect model.atoms.map(atom => (atom.serial, atom.atom_type)) == [(2, "O"), (3, "OW")]
 }
 
@@ -67,11 +71,64 @@ test "one error names each kind of unknown residue and atom once" {
 
 test "a resolution that's supplied overrides the file's, and there has to be one" {
   lines = ["REMARK   2 RESOLUTION.    1.80 ANGSTROMS.", atom(" O   HOH A   1")]
-  expect read_lines(lines, none).resolution == 1.8
-  expect read_lines(lines, 3).resolution == 3
+  expect read_lines(lines, none).model.resolution == 1.8
+  expect read_lines(lines, 3).model.resolution == 3
   expect read_lines(lines[1..], none) fails PdbError.no_resolution
 }
 
 test "a file with no atoms is refused" {
   expect read_lines([each("", "HEADER\nEND")]) fails PdbError.no_atoms
+}
+
+test "a tail is bonded to the next head at any distance, if the number is the same or one more" {
+  lines = [atom(" C   ALA A   1"), atom(" N   GLY A   " + each("1A", "2", "2B"), 90)]
+  expect bonds_in(lines) == [(1, 2)] and gaps_in(lines).is_empty()
+}
+
+test "across a jump in numbering, a bond of over 2.500 Å is a gap" {
+  number = each("1", "4")
+  near = [atom(" C   ALA A   2"), atom(" N   GLY A   {number}", 2.5)]
+  expect bonds_in(near) == [(1, 2)] and gaps_in(near).is_empty()
+
+  far = [near[0], atom(" N   GLY A   {number}", 2.501)]
+  expect bonds_in(far).is_empty() and gaps_in(far) == ["A/ALA2 A/GLY{number}"]
+}
+
+test "one short bond across a jump brings the two residues' others, and no other residue's" {
+  lines = [
+    atom(" C   ALA A   1"),
+    atom(" N  AGLY A   5", 9),
+    atom(" N  BGLY A   5", 1.3),
+    atom(" N  CSER A   5", 9),
+  ]
+  expect bonds_in(lines) == [(1, 2), (1, 3)] and gaps_in(lines) == ["A/ALA1 A/SER5"]
+}
+
+test "a jump with no bond to measure is a gap, unless a template has no tail or no head" {
+  expect gaps_in([atom(" CA  ALA A   1"), atom(" N   ALA A   5")]) == ["A/ALA1 A/ALA5"]
+  expect gaps_in([atom(" C  AALA A   1"), atom(" N  BALA A   5")]) == ["A/ALA1 A/ALA5"]
+  expect gaps_in([atom(" C   ALA A   1"), atom(" O   HOH A   5"), atom(" N   ALA A   9")])
+    .is_empty()
+}
+
+test "TER ends every chain, but only between two positions' first lines" {
+  (first, tail, head) = (atom(" O   HOH A   1"), atom(" C   ALA A   1"), atom(" N   ALA A   2"))
+  ter = each("TER", "TER       2      ALA B   9")
+  expect bonds_in([tail, ter, head]).is_empty()
+  expect bonds_in([first, ter, tail, head]).is_empty()
+  expect bonds_in([first, head, ter, tail]) == [(2, 4)]
+  expect gaps_in([tail, ter, atom(" N   ALA A   5", 9)]).is_empty()
+}
+
+test "positions go by their first lines, and gaps by those of the residues before them" {
+  lines = [
+    atom(" CA  ALA A   7"),
+    atom(" C   ALA B   1"),
+    atom(" N   ALA B   3", 9),
+    atom(" N   ALA A   2", 9),
+    atom(" N   ALA A   8", 20),
+    atom(" C   ALA A   7"),
+  ]
+  expect bonds_in(lines) == [(1, 6)]
+  expect gaps_in(lines) == ["A/ALA7 A/ALA2", "B/ALA1 B/ALA3", "A/ALA2 A/ALA8"]
 }

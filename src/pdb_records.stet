@@ -5,7 +5,13 @@ import ./model { Alternate, Residue, Resolution }
 pub data AtomName { residue: Residue, name: Text }
 
 // An ATOM or HETATM line.
-pub data AtomRecord { line_number: Int, id: AtomName, alternate: Alternate, position: Point }
+pub data AtomRecord {
+  line_number: Int,
+  ter_count: Int,  // how many TER lines come before it
+  id: AtomName,
+  alternate: Alternate,
+  position: Point,
+}
 
 pub data Records { atoms: List<AtomRecord> = [], resolution: Resolution? = none }
 
@@ -32,15 +38,20 @@ fn lines_of(contents: [u8]) -> List<[u8]> {
 }
 
 pub fn Records.of(contents: [u8]) -> Records {
-  var records = Records {}, has_model = false
+  var records = Records {}, ter_count = 0, has_model = false
   for at, line in lines_of(contents) {
     line_number = at + 1
     if hides_an_atom(line) { fail LineError { line_number, problem: :hidden_atom } }
 
     name = columns(line, 1, 6)
     if is_atom(line) {
-      atom = read_atom(line, line_number) catch problem { fail LineError { line_number, problem } }
+      atom = read_atom(line, line_number, ter_count) catch problem {
+        fail LineError { line_number, problem }
+      }
+
       records.atoms.push(atom)
+    } else if name == "TER" {
+      ter_count += 1
     } else if name == "MODEL" {
       if has_model { fail LineError { line_number, problem: :second_model } }
       has_model = true
@@ -70,10 +81,11 @@ fn hides_an_atom(line: [u8]) -> Bool {
   line.cut('\r').1 is some(rest) and rest.split('\r').any(part => is_atom(part))
 }
 
-fn read_atom(line: [u8], line_number: Int) -> AtomRecord {
+fn read_atom(line: [u8], line_number: Int, ter_count: Int) -> AtomRecord {
   if line.size < 54 { fail Problem.cut_short }
   AtomRecord {
     line_number,
+    ter_count,
     id: read_atom_name(line),
     alternate: read_alternate(line),
     position: Point {

@@ -9,6 +9,7 @@ fn serine_at(line_number: Int) -> AtomRecord {
   residue = Residue { chain: "H", number: -100, insertion: "A", name: "SER" }
   AtomRecord {
     line_number,
+    ter_count: 0,
     id: AtomName { residue, name: "OG" },
     alternate: "B",
     position: Point { x: -200, y: -198.542, z: 0.708 },
@@ -27,6 +28,7 @@ test "every field may be full" {
   expect Records.of(line).atoms == [
     AtomRecord {
       line_number: 1,
+      ter_count: 0,
       id: AtomName { residue, name: "HD21" },
       alternate: "1",
       position: Point { x: -123.456, y: 1234.567, z: -0.00001 },
