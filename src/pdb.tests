@@ -132,3 +132,59 @@ test "positions go by their first lines, and gaps by those of the residues befor
   expect bonds_in(lines) == [(1, 6)]
   expect gaps_in(lines) == ["A/ALA7 A/ALA2", "B/ALA1 B/ALA3", "A/ALA2 A/ALA8"]
 }
+
+// `first` and `second` are as for an atom, and `codes` is columns 60 to 72.
+fn link(first: Str, second: Str, codes: Str = "") -> Text {
+  "LINK        {first.pad_end(30)}{second.pad_end(17)}{codes}"
+}
+
+test "SSBOND joins the sulfurs of two residues, in each conformation" {
+  expect bonds_in([
+    atom(" SG ACYS A-100"),
+    atom(" SG BCYS A-100"),
+    "TER",
+    atom(" SG BCYS B1040A"),
+    atom(" SG  CYS B1040"),
+    "SSBOND   1 CYS A -100    CYS B 1040A",
+  ]) == [(2, 4)]
+}
+
+test "a blank alternate in a LINK means any" {
+  atoms = [atom(" O  AHOH A   1"), atom(" O  BHOH A   1"), atom(" O   HOH A   2")]
+  (alternate, from, to) = each((" ", 0, 2), ("A", 0, 1), ("B", 1, 2))
+  (split, whole) = (" O  {alternate}HOH A   1", " O   HOH A   2")
+  expect bonds_in(atoms + [each(link(split, whole), link(whole, split))])
+    == [(1, 3), (2, 3)][from..to]
+}
+
+test "a link is skipped if its symmetry codes differ, where blank means 1555" {
+  (first, second) = (" O   HOH A   1", " O   HOH A   2")
+  same = each("", "  1555", "         1555", "  2555   2555", "1555     1555")
+  expect bonds_in([atom(first), atom(second), link(first, second, same)]) == [(1, 2)]
+
+  different = each("  2555", "         2555", "  1555   1556", "101555   1555")
+  skipped = [
+    link(first, second, different),
+    link("", "", different),
+    "SSBOND".pad_end(59) + different,
+  ]
+  expect bonds_in([atom(first), atom(second)] + skipped).is_empty()
+}
+
+test "a link that joins no two atoms is refused" {
+  atoms = [atom(" SG  CYS A   1"), atom(" O  AHOH A   2"), atom(" O  BHOH A   2")]
+  line = each(
+    link(" SG  CYS A   1", " O   HOH A   3"),
+    link(" SG  MET A   1", " O   HOH A   2"),
+    link(" SG ACYS A   1", " O   HOH A   2"),
+    link(" O  AHOH A   2", " O  BHOH A   2"),
+    link(" O   HOH A   2", " O   HOH A   2"),
+    "SSBOND   1 CYS A    1    CYS A    1",
+    "SSBOND   1 CYS A    1    HOH A    2",
+  )
+  expect read_lines(atoms + [line]) fails LineError { line_number: 4, problem: :empty_link }
+  expect read_lines(atoms + [each("LINK", "SSBOND")]) fails LineError {
+    line_number: 4,
+    problem: :bad_number,
+  }
+}

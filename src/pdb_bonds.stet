@@ -1,7 +1,7 @@
 // Works out which atoms of a PDB file are bonded. An atom is known by its index in the records.
 import ./geometry { Distance }
 import ./model { Residue }
-import ./pdb_records { AtomName, AtomRecord, LineError, Records }
+import ./pdb_records { AtomName, AtomRecord, LineError, Link, LinkEnd, Records }
 import ./templates { Catalog }
 
 pub type Pair = (Size, Size)
@@ -25,6 +25,7 @@ pub fn connect(records: Records, catalog: Catalog) -> Connections {
   residues = Set.of(records.atoms.map(atom => atom.id.residue)).keys()
   var connections = connect_chains(records.atoms, index, residues, catalog)
   connections.bonds.append(template_bonds(records.atoms, index, residues, catalog))
+  connections.bonds.append(link_bonds(records.atoms, index, records.links))
   connections
 }
 
@@ -87,6 +88,25 @@ fn template_bonds(
   }
 
   bonds
+}
+
+fn link_bonds(atoms: [AtomRecord], index: AtomIndex, links: [Link]) -> List<Pair> {
+  var bonds = List<Pair>()
+  for link in links {
+    pairs = pairs_named(atoms, index, link.first.id, link.second.id)
+      .filter(((i, j)) => allows(link.first, atoms[i]) and allows(link.second, atoms[j]))
+    if pairs.is_empty() {
+      fail LineError { line_number: link.line_number, problem: :empty_link }
+    }
+
+    bonds.append(pairs)
+  }
+
+  bonds
+}
+
+fn allows(end: LinkEnd, atom: AtomRecord) -> Bool {
+  end.alternate == "" or end.alternate == atom.alternate
 }
 
 fn connect_chains(

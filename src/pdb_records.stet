@@ -2,6 +2,8 @@
 import ./geometry { Coordinate, FineLength, Point, Quantity }
 import ./model { Alternate, Residue, Resolution }
 
+type Column = Int where 1 <= it <= 80
+
 pub data AtomName { residue: Residue, name: Text }
 
 // An ATOM or HETATM line.
@@ -13,17 +15,28 @@ pub data AtomRecord {
   position: Point,
 }
 
-pub data Records { atoms: List<AtomRecord> = [], resolution: Resolution? = none }
+// An `alternate` of "" means any.
+pub data LinkEnd { id: AtomName, alternate: Alternate }
+
+// An SSBOND or LINK line that isn't skipped.
+pub data Link { line_number: Int, first: LinkEnd, second: LinkEnd }
+
+pub data Records {
+  atoms: List<AtomRecord> = [],
+  links: List<Link> = [],
+  resolution: Resolution? = none,
+}
 
 pub table Problem | message: Str {
   cut_short       | "an atom's line ends before column 54"
-  bad_number      | "the residue number isn't a whole number"
+  bad_number      | "a residue number isn't a whole number"
   bad_coordinate  | "a coordinate isn't a number from -100000 to 100000"
   bad_alternate   | "an alternate must be a letter, a digit or blank"
   not_utf8        | "a name isn't UTF-8"
   hidden_atom     | "an atom follows a CR, but lines must end in LF or CRLF"
   second_model    | "there's a second MODEL, and only one can be judged"
   repeated_atom   | "an earlier atom has this residue and name, and can be there with it"
+  empty_link      | "this bond joins no two atoms of the model"
 }
 
 pub data LineError { line_number: Int, problem: Problem }
@@ -50,6 +63,10 @@ pub fn Records.of(contents: [u8]) -> Records {
       }
 
       records.atoms.push(atom)
+    } else if name == "SSBOND" or name == "LINK" {
+      if joins_copies(line) { continue }
+      link = read_link(line, line_number) catch problem { fail LineError { line_number, problem } }
+      records.links.push(link)
     } else if name == "TER" {
       ter_count += 1
     } else if name == "MODEL" {
@@ -64,8 +81,8 @@ pub fn Records.of(contents: [u8]) -> Records {
 }
 
 // Both ends are included, and columns past the end of the line are blank.
-fn columns(line: [u8], first: Size, last: Size) -> [u8] {
-  require 1 <= first <= last
+fn columns(line: [u8], first: Column, last: Column) -> [u8] {
+  require first <= last
 
   line[min(first - 1, line.size)..min(last, line.size)].trim_chars(" ")
 }
@@ -86,8 +103,8 @@ fn read_atom(line: [u8], line_number: Int, ter_count: Int) -> AtomRecord {
   AtomRecord {
     line_number,
     ter_count,
-    id: read_atom_name(line),
-    alternate: read_alternate(line),
+    id: read_atom_name(line, 13),
+    alternate: read_alternate(line, 17),
     position: Point {
       x: coordinate_in(columns(line, 31, 38)) else fail Problem.bad_coordinate,
       y: coordinate_in(columns(line, 39, 46)) else fail Problem.bad_coordinate,
@@ -96,23 +113,60 @@ fn read_atom(line: [u8], line_number: Int, ter_count: Int) -> AtomRecord {
   }
 }
 
-fn read_atom_name(line: [u8]) -> AtomName {
-  residue = Residue {
-    name: read_text(line, 18, 20),
-    chain: read_text(line, 22, 22),
-    number: columns(line, 23, 26).to_int() else fail Problem.bad_number,
-    insertion: read_text(line, 27, 27),
+// Whether an SSBOND or a LINK joins two copies of the model in its crystal.
+fn joins_copies(line: [u8]) -> Bool {
+  symmetry_code(columns(line, 60, 65)) != symmetry_code(columns(line, 67, 72))
+}
+
+fn symmetry_code(field: [u8]) -> [u8] {
+  if field.is_empty() { "1555" } else { field }
+}
+
+fn read_link(line: [u8], line_number: Int) -> Link {
+  if columns(line, 1, 6) == "SSBOND" {
+    return Link { line_number, first: read_sulfur(line, 12), second: read_sulfur(line, 26) }
   }
 
-  AtomName { residue, name: read_text(line, 13, 16) }
+  Link {
+    line_number,
+    first: LinkEnd { id: read_atom_name(line, 13), alternate: read_alternate(line, 17) },
+    second: LinkEnd { id: read_atom_name(line, 43), alternate: read_alternate(line, 47) },
+  }
 }
 
-fn read_alternate(line: [u8]) -> Alternate {
-  Alternate.of(read_text(line, 17, 17)) else fail Problem.bad_alternate
+// Here and below, `from` is the first of the columns to read.
+fn read_sulfur(line: [u8], from: Column) -> LinkEnd {
+  residue = Residue {
+    name: read_text(line, from, from + 2),
+    chain: read_text(line, from + 4, from + 4),
+    number: read_number(line, from + 6),
+    insertion: read_text(line, from + 10, from + 10),
+  }
+
+  LinkEnd { id: AtomName { residue, name: "SG" }, alternate: "" }
 }
 
-fn read_text(line: [u8], first: Size, last: Size) -> Text {
-  require 1 <= first <= last
+fn read_atom_name(line: [u8], from: Column) -> AtomName {
+  residue = Residue {
+    name: read_text(line, from + 5, from + 7),
+    chain: read_text(line, from + 9, from + 9),
+    number: read_number(line, from + 10),
+    insertion: read_text(line, from + 14, from + 14),
+  }
+
+  AtomName { residue, name: read_text(line, from, from + 3) }
+}
+
+fn read_number(line: [u8], from: Column) -> Int {
+  columns(line, from, from + 3).to_int() else fail Problem.bad_number
+}
+
+fn read_alternate(line: [u8], from: Column) -> Alternate {
+  Alternate.of(read_text(line, from, from)) else fail Problem.bad_alternate
+}
+
+fn read_text(line: [u8], first: Column, last: Column) -> Text {
+  require first <= last
 
   columns(line, first, last).utf8() else fail Problem.not_utf8
 }
