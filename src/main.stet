@@ -1,24 +1,28 @@
-// The command: reads four JSON files, passes them to the library and prints its report.
+// The command: reads its files, passes them to the library and prints its report.
 import cli
 import io
 import json { Json }
 import system
 import ./criteria { Criteria }
-import ./model { Model }
+import ./model { Model, Resolution }
+import ./pdb { Reading }
 import ./ranking { Peer }
 import ./release_check
 import ./report_text
 import ./tables { Tables }
+import ./templates { Template, TemplateError }
 import ./verdict { Verdict }
 
 // Judges a protein model against release criteria. Exits with 0 for release, 3 for release with
 // explanations and 4 for revise.
 data Options {
   model: cli.File,
-  tables: cli.File,    // atomic radii, and ideal lengths and angles
-  peers: cli.File,     // the scores of earlier models
-  criteria: cli.File,  // the institute's release criteria
-}
+  tables: cli.File,         // atomic radii, and ideal lengths and angles
+  peers: cli.File,          // the scores of earlier models
+  criteria: cli.File,       // the institute's release criteria
+  residues: cli.File?,      // residue templates, which mean that MODEL is a PDB file
+  resolution: Resolution?,  // in ångströms, in place of the PDB file's own
+} where resolution is none or residues is not none, "--resolution needs --residues"
 
 Options is cli.Cli { model as "MODEL" }
 
@@ -33,14 +37,37 @@ table exit_code(verdict: Verdict) -> u8 {
 
 data BadInput { message: Text }
 
+fn read_bytes(file: cli.File) -> List<u8> {
+  io.read(file.path()) catch e { fail BadInput { message: "{e}" } }
+}
+
 // An unknown field is refused, since a misspelled one would silently change the verdict.
 fn read_json<T: Json + Owned>(file: cli.File) -> T {
-  contents = io.read(file.path()) catch e { fail BadInput { message: "{e}" } }
+  contents = read_bytes(file)
   json.decode_strict<T>(contents) catch e { fail BadInput { message: "{file}: {e}" } }
 }
 
+fn read_model(options: Options) -> Reading {
+  residues = options.residues
+    else return Reading { model: read_json<Model>(options.model), gaps: [] }
+  contents = read_bytes(options.model)
+  templates = read_json<List<Template>>(residues)
+  name = model_name(options.model.setting().path_text())
+  pdb.read_model(contents, name, templates, options.resolution) catch e {
+    culprit = if e is TemplateError(_) { residues } else { options.model }
+    fail BadInput { message: "{culprit}: {e}" }
+  }
+}
+
+// The file's name, without folders or its last extension.
+fn model_name(path: Str) -> Text {
+  name = path.cut_last('/').1 else path
+  stem = name.cut_last('.').0
+  if stem.is_empty() { name } else { stem }
+}
+
 fn run(options: Options) -> u8 {
-  model = read_json<Model>(options.model)
+  Reading { model, gaps } = read_model(options)
   tables = read_json<Tables>(options.tables)
   peers = read_json<List<Peer>>(options.peers)
   criteria = read_json<Criteria>(options.criteria)
@@ -48,7 +75,7 @@ fn run(options: Options) -> u8 {
     fail BadInput { message: "{e}" }
   }
 
-  io.write_stdout(report_text.render(report, model, criteria)) catch e {
+  io.write_stdout(report_text.render(report, model, criteria, gaps)) catch e {
     return report_error(exit_output_lost, "the report is incomplete: {e}")
   }
 

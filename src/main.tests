@@ -161,6 +161,71 @@ test "a missing or empty model gets no verdict" with scenarios {
   })
 }
 
+const pdb_options = "--residues residues.json {options}"
+
+test "the damaged helix gets the same report from its PDB file" with scenarios {
+  with_samples(() => {
+    expected = run_command("damaged.json {options}")
+    expect expected.exit_code == 4 and run_command("damaged.pdb {pdb_options}") == expected
+  })
+}
+
+test model_name {
+  "1abc.pdb"         => "1abc"
+  "/in/stray.v2.pdb" => "stray.v2"
+  "../in.d/model"    => "model"
+  "in/.hidden"       => ".hidden"
+}
+
+test "a PDB file or a template that's faulty gets no verdict" with scenarios {
+  (name, from, to, message) = each(
+    (
+      "damaged.pdb",
+      "ATOM      2  CA",
+      "ATOM      2  N ",
+      "line 6: an earlier atom has this residue and name, and can be there with it",
+    ),
+    ("damaged.pdb", " CB  ALA", " HB  ALA", "the templates have no atom ALA/HB"),
+    ("damaged.pdb", "RESOLUTION.", "", "REMARK 2 gives no resolution, and none was supplied"),
+    ("residues.json", "VAL", "TRP", "two templates are named TRP"),
+    (
+      "residues.json",
+      `"OD2", "type"`,
+      `"OD1", "type"`,
+      "the template for ASP has two atoms named OD1",
+    ),
+    ("residues.json", `["CB", "SG"]`, `["SG", "SG"]`, "the template for CYS bonds SG to itself"),
+    (
+      "residues.json",
+      `"HOH",`,
+      `"HOH", "head": "N",`,
+      "the template for HOH names N, which isn't one of its atoms",
+    ),
+    (
+      "residues.json",
+      `"tail"`,
+      `"tale"`,
+      `"[0]": line 3: the name at column 33 isn't allowed here`,
+    ),
+  )
+  with_samples(() => {
+    change_file(name, from, to)
+    expect run_command("damaged.pdb {pdb_options}")
+      == CommandResult { exit_code: 2, stderr: "release-check: {name}: {message}\n" }
+  })
+}
+
+test "a resolution has to be valid, and is only for a PDB file" with scenarios {
+  arguments = each(
+    "damaged.json {options} --resolution 1.8",
+    "damaged.pdb {pdb_options} --resolution={each("0", "-1", "1.8001", "fine", "")}",
+  )
+  with_samples(() => {
+    outcome = run_command(arguments)
+    expect outcome.exit_code == 2 and outcome.stdout == "" and outcome.stderr.contains("resolution")
+  })
+}
+
 // The rest are about a magnesium ion at the origin, which is bonded to a water at each position.
 fn site_json(waters: [[F64; 3]]) -> Text {
   ion = `{"serial": 1, "residue": {"chain": "A", "number": 301, "name": "MG"}, `

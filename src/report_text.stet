@@ -4,18 +4,26 @@ import unicode
 import ./criteria { Criteria, Kind }
 import ./finding { Finding }
 import ./model { Model }
+import ./pdb_bonds { Gap }
 import ./release_check { Report }
 import ./spots { Spot }
 import ./verdict { Objection, Verdict }
 
-// `model` and `criteria` have to be those that the report was made from.
-pub fn render(report: Report, model: Model, criteria: Criteria) -> Text {
+// `model` and `criteria` have to be those that the report was made from. Only a model that was
+// read from a PDB file has `gaps`.
+pub fn render(report: Report, model: Model, criteria: Criteria, gaps: [Gap] = []) -> Text {
   var text = "{printable(model.name)}: {verdict_words(report.verdict)}\n"
   for objection in report.objections { text.add("- {objection_words(objection, criteria)}\n") }
 
   text.add("\n{score_table(report)}{ranking_line(report, model, criteria)}\n")
   if report.ranking.is_namesake_left_out {
     text.add("Left out: 1 earlier model with this model's name.\n")  // No two peers share a name.
+  }
+
+  for gap in gaps {
+    text.add(
+      "Gap in the chain: {printable(gap.before.label())} to {printable(gap.after.label())}.\n"
+    )
   }
 
   for index, spot in report.spots {

@@ -1,4 +1,4 @@
-import ./fixtures { carbon, model_of, on_x_axis, peer, simple_tables, usual_criteria }
+import ./fixtures { carbon, model_of, on_x_axis, peer, residue, simple_tables, usual_criteria }
 import ./model { Residue }
 import ./ranking { Peer }
 
@@ -92,4 +92,22 @@ test "a report tells a residue's name from its number" {
   model.atoms[0].residue = Residue { chain: "A", number: 2301, name: "FE" }
   model.atoms[1].residue = Residue { chain: "A", number: 301, name: "FE2" }
   expect text_for(model).lines().has("Spot 1: A/FE2301, A/FE2(301)")
+}
+
+test "gaps follow a namesake and come before the spots, and can't add lines" {
+  model = model_of([carbon(1), carbon(2, on_x_axis(3))])
+  report = release_check.check(model, simple_tables(), [peer("model", 2, 0)], usual_criteria())
+  gaps = [
+    Gap { before: residue(3), after: residue(7) },
+    Gap {
+      before: Residue { ..residue(7), chain: "\n" },
+      after: Residue { ..residue(1), chain: "\n" },
+    },
+  ]
+  text = render(report, model, usual_criteria(), gaps)
+  lines = text.lines()
+  expect lines[8].starts_with("Left out: ")
+  expect lines[9] == "Gap in the chain: A/ALA3 to A/ALA7."
+  expect lines[10].starts_with("Gap in the chain: ") and lines[10].ends_with("/ALA1.")
+  expect lines[11] == "" and lines[12].starts_with("Spot 1: ")
 }
