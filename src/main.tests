@@ -226,6 +226,155 @@ test "a resolution has to be valid, and is only for a PDB file" with scenarios {
   })
 }
 
+const pdb_cases = embed "../test/pdb/"
+
+// These have templates of their own, in place of the sample's.
+fn with_pdb_cases(scene: fn()) {
+  with_samples(() => {
+    for (name, contents) in pdb_cases { write_file(name, contents) }
+    scene()
+  })
+}
+
+test "a PDB file's folder, ANISOU and CONECT change nothing" with scenarios {
+  with_pdb_cases(() => {
+    anisou = "ANISOU    1  N   ALA A   1     2406   1892   1614    198    519   -328       N"
+    change_file("damaged.pdb", "ATOM      2", "{anisou}\nATOM      2")
+    change_file("damaged.pdb", "END\n", "CONECT    1   50\nEND\n")
+    write_file("in/damaged.pdb", read_file("damaged.pdb") else panic("it's a sample"))
+    expect run_command("in/damaged.pdb {pdb_options}") == run_command("damaged.json {options}")
+  })
+}
+
+test "an atom that has strayed from its residue is still bonded" with scenarios {
+  stdout = """
+    stray.v2: revise
+    - there's a severe finding among the bonds
+    - the score for bonds is over 30.00
+    - the percentile for bonds is under 10
+    - there's a severe finding among the angles
+    - the score for angles is over 30.00
+    - the percentile for angles is under 10
+
+             checked  found   score  place  percentile
+    bonds         13      1   76.93      6           0
+    angles        16      2  125.00      6           0
+    clashes       14      0    0.00      1         100
+    Ranked against 5 earlier models within 0.250 Å of 1.800 Å resolution.
+
+    Spot 1: A/ALA1001
+      severe bond A/ALA1001/CA A/ALA1001/CB: 91.402 Å, 2723.666 σ from 1.521 Å
+      severe angle A/ALA1001/C A/ALA1001/CA A/ALA1001/CB: 132.122°, 14.414 σ from 110.500°
+      angle A/ALA1001/N A/ALA1001/CA A/ALA1001/CB: 101.080°, 6.213 σ from 110.400°
+
+    """
+  with_pdb_cases(() => {
+    expect run_command("stray.v2.pdb --resolution 1.8 {pdb_options}")
+      == CommandResult { exit_code: 4, stdout }
+  })
+}
+
+test "a gap is reported, and changes no verdict" with scenarios {
+  stdout = """
+    p3: release
+
+             checked  found  score
+    bonds         32      0   0.00
+    angles        40      0   0.00
+    clashes       35      0   0.00
+    Not ranked: 4 earlier models within 0.250 Å of 1.800 Å resolution, and it takes 5.
+    Left out: 1 earlier model with this model's name.
+    Gap in the chain: A/ALA2 to A/ALA5.
+
+    """
+  with_pdb_cases(() => {
+    expect run_command("p3.pdb {pdb_options}") == CommandResult { exit_code: 0, stdout }
+  })
+}
+
+test "a jump in numbering is bonded up to 2.500 Å, and the next number at any distance"
+    with scenarios {
+  stdout = """
+    edges: revise
+    - there's a severe finding among the bonds
+    - the score for bonds is over 30.00
+    - the score for clashes is over 40.00
+
+             checked  found    score
+    bonds          2      2  1000.00
+    angles         0      0     0.00
+    clashes        6      1   166.67
+    Not ranked: 0 earlier models within 0.250 Å of 2.000 Å resolution, and it takes 5.
+    Gap in the chain: B/ALA1 to B/ALA5.
+
+    Spot 1: C/ALA1, C/ALA2
+      severe bond C/ALA1/C C/ALA2/N: 9.000 Å, 547.928 σ from 1.329 Å
+
+    Spot 2: A/ALA1, A/ALA5
+      severe bond A/ALA1/C A/ALA5/N: 2.500 Å, 83.642 σ from 1.329 Å
+
+    Spot 3: B/ALA1, B/ALA5
+      clash B/ALA1/C B/ALA5/N: 2.501 Å apart, overlapping by 0.699 Å
+
+    """
+  with_pdb_cases(() => {
+    write_file("peers.json", "[]")
+    expect run_command("edges.pdb --resolution 2 {pdb_options}")
+      == CommandResult { exit_code: 4, stdout }
+  })
+}
+
+test "alternates of different residues are each bonded into the chain" with scenarios {
+  stdout = """
+    alternates: release with explanations
+
+             checked  found  score
+    bonds         20      1  50.00
+    angles        28      0   0.00
+    clashes       20      0   0.00
+    Not ranked: 0 earlier models within 0.250 Å of 2.000 Å resolution, and it takes 5.
+
+    Spot 1: A/ALA3
+      bond A/ALA3/CA A/ALA3/CB:B: 1.674 Å, 4.636 σ from 1.521 Å
+
+    """
+  with_pdb_cases(() => {
+    write_file("peers.json", "[]")
+    bond_limits = `"bonds": {"flag_at": 4, "severe_at": 10, "max_score": `
+    change_file("criteria.json", bond_limits + "30", bond_limits + "100")
+    expect run_command("alternates.pdb {pdb_options}") == CommandResult { exit_code: 3, stdout }
+  })
+}
+
+test "a disulfide and a metal site are bonded by SSBOND and LINK" with scenarios {
+  stdout = """
+    links: release
+
+             checked  found  score
+    bonds          7      0   0.00
+    angles         6      0   0.00
+    clashes       11      0   0.00
+    Not ranked: 0 earlier models within 0.250 Å of 2.000 Å resolution, and it takes 5.
+
+    """
+  with_pdb_cases(() => {
+    write_file("peers.json", "[]")
+    write_file("tables.json", read_file("link_tables.json") else panic("it's a case"))
+    expect run_command("links.pdb {pdb_options}") == CommandResult { exit_code: 0, stdout }
+  })
+}
+
+test "unknown residues, and a file that's cut short, get no verdict" with scenarios {
+  (name, message) = each(
+    ("unknown.pdb", "the templates have no residue SO4, no atom ALA/OXT"),
+    ("cut.pdb", "line 6: an atom's line ends before column 54"),
+  )
+  with_pdb_cases(() => {
+    expect run_command("{name} {pdb_options}")
+      == CommandResult { exit_code: 2, stderr: "release-check: {name}: {message}\n" }
+  })
+}
+
 // The rest are about a magnesium ion at the origin, which is bonded to a water at each position.
 fn site_json(waters: [[F64; 3]]) -> Text {
   ion = `{"serial": 1, "residue": {"chain": "A", "number": 301, "name": "MG"}, `
