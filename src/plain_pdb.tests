@@ -1,0 +1,235 @@
+// A slow version of the rules for a PDB file's bonds and gaps, by the words in README.md. It calls
+// none of the library's code, and works on random entries that are then written out as a file.
+import random { Rng }
+import ./geometry { FineLength, Point }
+import ./model { Atom, Model, Residue }
+import ./pdb
+import ./pdb_bonds { Gap }
+import ./pdb_records { LineError }
+import ./templates { Template, TemplateAtom }
+
+// An atom's serial number is that of its line. Of a link's atoms, only the names count.
+type Entry = atom(Atom) | ter | link(Atom, Atom) | ssbond(Residue, Residue) | skipped(Atom, Atom)
+
+fn template(name: Str, bonds: List<(Text, Text)>, head: Text?, tail: Text?) -> Template {
+  atoms = ["N", "C", "SG"].map(atom => TemplateAtom { name: atom, atom_type: "{name}-{atom}" })
+  Template { name, atoms, bonds, head, tail }
+}
+
+fn all_templates() -> List<Template> {
+  [
+    template("CYS", [("N", "C"), ("SG", "C"), ("C", "N")], "N", "C"),
+    template("ONE", [("N", "SG")], "C", "C"),
+    template("CAP", [], none, "SG"),
+    template("END", [("C", "SG")], "N", none),
+  ]
+}
+
+fn template_of(residue: Residue) -> Template {
+  all_templates().first_where(template => template.name == residue.name) else panic("it has one")
+}
+
+fn pick(edit rng: Rng, choices: [Str]) -> Text { choices[rng.below(choices.size)] }
+
+// The atoms are on the x axis, so that they're often exactly 2.500 Å or 2.501 Å apart.
+fn random_atom(edit rng: Rng, serial: Int) -> Atom {
+  residue = Residue {
+    chain: pick(edit rng, ["A", "A", ""]),
+    number: rng.below(4) - 1,
+    insertion: pick(edit rng, ["", "", "", "A"]),
+    name: pick(edit rng, ["CYS", "CYS", "CYS", "CYS", "ONE", "ONE", "CAP", "END"]),
+  }
+
+  name = pick(edit rng, ["N", "N", "C", "C", "SG"])
+  x = FineLength.units(1_000_000 * [0, 2500, 2501, 9000][rng.below(4)])
+  alternate = pick(edit rng, ["", "A", "A", "B", "B"])
+  Atom {
+    serial,
+    residue,
+    name,
+    atom_type: "{residue.name}-{name}",
+    alternate,
+    position: Point { x, y: 0, z: 0 },
+  }
+}
+
+// Most files are sound, and a few have a repeated atom or a link that joins nothing.
+fn random_entries(seed: u64) -> List<Entry> {
+  var rng = random.new(seed), entries: List<Entry> = [:atom(random_atom(edit rng, 1))]
+  for _ in 0..rng.below(50) {
+    atoms = atoms_of(entries)
+    var (a, b) = (atoms[rng.below(atoms.size)], atoms[rng.below(atoms.size)])
+    if rng.below(2) == 0 { a.alternate = "" }
+    if rng.below(2) == 0 { b.alternate = "" }
+
+    entry: Entry = match rng.below(24) {
+      0 => :ter
+      1 => :skipped(a, b)
+      2 | 3 => :link(a, b)
+      4..=7 => :ssbond(a.residue, b.residue)
+      else => :atom(random_atom(edit rng, entries.size + 1))
+    }
+
+    if not is_faulty(atoms, entry) or rng.below(60) == 0 { entries.push(entry) }
+  }
+
+  entries
+}
+
+fn atom_columns(atom: Atom) -> Text {
+  Residue { chain, number, insertion, name } = atom.residue
+  " {atom.name.pad_end(3)}{atom.alternate.pad_end(1)}{name} {chain.pad_end(1)}"
+    + "{number}".pad_start(4)
+    + insertion.pad_end(1)
+}
+
+fn ssbond_columns(residue: Residue) -> Text {
+  Residue { chain, number, insertion, name } = residue
+  "{name} {chain.pad_end(1)} " + "{number}".pad_start(4) + insertion.pad_end(1)
+}
+
+fn line_of(entry: Entry) -> Text {
+  match entry {
+    :atom(atom) => "HETATM    1 {atom_columns(atom)}   {F64(atom.position.x).to_fixed(3).pad_start(8)}   0.000   0.000"
+    :ter => "TER"
+    :link(a, b) => "LINK        {atom_columns(a).pad_end(30)}{atom_columns(b)}"
+    :ssbond(a, b) => "SSBOND   1 {ssbond_columns(a)}   {ssbond_columns(b)}"
+    :skipped(a, b) => line_of(:link(a, b)) + "    2555"
+  }
+}
+
+fn atoms_of(entries: [Entry]) -> List<Atom> {
+  entries.filter_map(entry => if entry is :atom(atom) { atom } else { none })
+}
+
+fn are_together(a: Atom, b: Atom) -> Bool {
+  a.serial != b.serial and (a.alternate == b.alternate or a.alternate == "" or b.alternate == "")
+}
+
+fn is_named_by(named: Atom, atom: Atom) -> Bool {
+  named.residue == atom.residue
+    and named.name == atom.name
+    and ["", atom.alternate[..]].has(named.alternate)
+}
+
+fn links(entry: Entry, a: Atom, b: Atom) -> Bool {
+  are_together(a, b) and match entry {
+    :link(first, second) => is_named_by(first, a) and is_named_by(second, b)
+    :ssbond(first, second) => (a.residue, a.name, b.residue, b.name) == (first, "SG", second, "SG")
+    :atom(_) | :ter | :skipped(_, _) => false
+  }
+}
+
+fn is_faulty(atoms: [Atom], entry: Entry) -> Bool {
+  match entry {
+    :atom(atom) => atoms.any(other => {
+      other.serial < atom.serial
+        and other.residue == atom.residue
+        and other.name == atom.name
+        and are_together(other, atom)
+    })
+    :link(_, _) | :ssbond(_, _) => not atoms.any(a => atoms.any(b => links(entry, a, b)))
+    :ter | :skipped(_, _) => false
+  }
+}
+
+// The first line of the residue's position.
+fn first_line(atoms: [Atom], residue: Residue) -> Int {
+  first = atoms.first_where(atom => Residue { ..atom.residue, name: residue.name } == residue)
+  first?.serial else panic("the residue has an atom")
+}
+
+fn is_next(entries: [Entry], atoms: [Atom], before: Residue, after: Residue) -> Bool {
+  (from, to) = (first_line(atoms, before), first_line(atoms, after))
+  before.chain == after.chain
+    and from < to
+    and not entries[from..to].has(:ter)
+    and not atoms.any(
+      atom => atom.residue.chain == before.chain and from < first_line(atoms, atom.residue) < to
+    )
+}
+
+// The bonds are by line numbers, with the lower first.
+data Plain { bonds: Set<(Int, Int)> = Set(), gaps: List<Gap> = [], rules_used: Set<Text> = Set() }
+
+fn Plain.bond(edit self, a: Atom, b: Atom, rule: Str) {
+  @bonds.add((min(a.serial, b.serial), max(a.serial, b.serial)))
+  @rules_used.add(rule)
+}
+
+fn Plain.chain(edit self, atoms: [Atom], before: Residue, after: Residue) {
+  tail = template_of(before).tail else return
+  head = template_of(after).head else return
+  var pairs = List<(Atom, Atom)>()
+  for a in atoms.filter(atom => atom.residue == before and atom.name == tail) {
+    for b in atoms.filter(atom => atom.residue == after and atom.name == head) {
+      if are_together(a, b) { pairs.push((a, b)) }
+    }
+  }
+
+  is_jump = not (0 <= after.number - before.number <= 1)
+  if is_jump and pairs.all(((a, b)) => (F64(a.position.x) - F64(b.position.x)).abs() > 2.5005) {
+    @gaps.push(Gap { before, after })
+    @rules_used.add("gap")
+    return
+  }
+
+  for (a, b) in pairs {
+    @bond(a, b, if is_jump { "jump" } else { "chain" })
+  }
+}
+
+fn plain_reading(entries: [Entry]) -> Plain {
+  var plain = Plain {}, residues = List<Residue>()
+  atoms = atoms_of(entries)
+  for a in atoms {
+    residues.push_unique(a.residue)
+    for b in atoms {
+      if a.residue == b.residue
+          and template_of(a.residue).bonds.has((a.name, b.name))
+          and are_together(a, b) {
+        plain.bond(a, b, "template")
+      }
+
+      if entries.first_where(entry => links(entry, a, b)) is some(entry) {
+        plain.bond(a, b, if entry is :link(_, _) { "link" } else { "ssbond" })
+      }
+    }
+  }
+
+  for before in residues {
+    for after in residues {
+      if is_next(entries, atoms, before, after) { plain.chain(atoms, before, after) }
+    }
+  }
+
+  plain
+}
+
+// Returns the rules that the file called on.
+fn expect_agreement(entries: [Entry]) -> List<Text> {
+  (atoms, contents) = (atoms_of(entries), entries.map(line_of).join("\n"))
+  is_sound = not entries.any(entry => is_faulty(atoms, entry))
+  reading = pdb.read_model(contents, "model", all_templates(), 2) catch LineError(error) {
+    expect is_faulty(atoms, entries[error.line_number - 1])
+    return [error.problem.name]
+  }
+
+  plain = plain_reading(entries)
+  expect is_sound and reading.model.atoms == atoms
+  expect Set.of(reading.model.bonds.map(((a, b)) => (min(a, b), max(a, b)))) == plain.bonds
+  expect reading.gaps == plain.gaps
+  plain.rules_used.keys()
+}
+
+test "a PDB file's atoms, bonds and gaps agree with the plain version" (seed: u64) {
+  _ = expect_agreement(random_entries(seed))
+}
+
+test "the two agree on files that call on every rule" {
+  var seen = Set<Text>()
+  for seed in 0..200 { seen.extend(expect_agreement(random_entries(u64(seed)))) }
+
+  expect seen.keys().sorted()
+    == ["chain", "empty_link", "gap", "jump", "link", "repeated_atom", "ssbond", "template"]
+}
