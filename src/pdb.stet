@@ -34,6 +34,17 @@ pub fn read_model(
   templates: [Template],
   resolution: Resolution? = none,
 ) -> Reading {
+  // Each ATOM or HETATM line is exactly one atom, and no other line is.
+  claim if succeeds {
+    every at, line in pdb_records.lines_of(contents) {
+      result.model.atoms.count(atom => atom.serial == at + 1) == Int(pdb_records.is_atom(line))
+    }
+  }
+
+  claim if succeeds {
+    every atom in result.model.atoms { 1 <= atom.serial <= pdb_records.lines_of(contents).size }
+  }
+
   catalog = Catalog.of(templates)
   records = Records.of(contents)
   if records.atoms.is_empty() { fail PdbError.no_atoms }

@@ -46,13 +46,31 @@ pub LineError is Shown {
 }
 
 // A byte order mark would hide the first line's name.
-fn lines_of(contents: [u8]) -> List<[u8]> {
+pub fn lines_of(contents: [u8]) -> List<[u8]> {
   (contents.strip_prefix("\u{feff}") else contents).lines()
 }
 
+// Each atom's line is one atom, in the file's order, and there are no others.
+pub spec fn are_the_atoms_of(atoms: [AtomRecord], lines: [List<u8>]) -> Bool {
+  atoms.strictly_sorted((a, b) => a.line_number < b.line_number)
+    and every atom in atoms {
+      1 <= atom.line_number <= lines.size and is_atom(lines[atom.line_number - 1])
+    }
+    and every at, line in lines {
+      if is_atom(line) {
+        any atom in atoms { atom.line_number == at + 1 }
+      }
+    }
+}
+
 pub fn Records.of(contents: [u8]) -> Records {
+  claim if succeeds { are_the_atoms_of(result.atoms, lines_of(contents)) }
+
   var records = Records {}, ter_count = 0, has_model = false
-  for at, line in lines_of(contents) {
+  lines = lines_of(contents)
+  for at, line in lines {
+    invariant are_the_atoms_of(records.atoms, lines[..at])
+
     line_number = at + 1
     if hides_an_atom(line) { fail LineError { line_number, problem: :hidden_atom } }
 
@@ -88,7 +106,9 @@ fn columns(line: [u8], first: Column, last: Column) -> [u8] {
 }
 
 // A serial number of six or seven digits spills into the columns after ATOM.
-fn is_atom(line: [u8]) -> Bool {
+pub fn is_atom(line: [u8]) -> Bool {
+  claim if line.starts_with("ATOM ") or line.starts_with("HETATM") { result }
+
   if line.starts_with("ATOM") { return not (line.size > 4 and line[4].is_letter()) }
   line.starts_with("HETATM") or columns(line, 1, 6) == "ATOM"
 }

@@ -38,10 +38,39 @@ pub TemplateError is Shown {
 // The templates, indexed by residue names and atom names.
 pub type Catalog { templates: Map<Text, Template>, atom_types: Map<(Text, Text), Text> }
 
+// Its atoms' names differ, and each bond, head and tail names atoms that it has.
+pub spec fn Template.is_sound(self) -> Bool {
+  @atoms.all_distinct(atom => atom.name)
+    and every bond in @bonds { bond.0 != bond.1 and @has_atom(bond.0) and @has_atom(bond.1) }
+    and (if @head is some(name) { @has_atom(name) })
+    and (if @tail is some(name) { @has_atom(name) })
+}
+
+pub spec fn Template.has_atom(self, name: Str) -> Bool {
+  any atom in @atoms { atom.name == name }
+}
+
+pub spec fn are_sound(templates: [Template]) -> Bool {
+  templates.all_distinct(template => template.name)
+    and every template in templates { template.is_sound() }
+}
+
 // Fails if any template is faulty, whether or not a model uses it.
 pub fn Catalog.of(templates: [Template]) -> Catalog {
+  claim succeeds == are_sound(templates)
+  claim if succeeds {
+    every name: Text {
+      result.template(name) == templates.first_where(template => template.name == name)
+    }
+  }
+
   var catalog = Catalog { templates: Map(), atom_types: Map() }
-  for template in templates {
+  for at, template in templates {
+    invariant are_sound(templates[..at])
+    invariant every name: Text {
+      catalog.templates.get(name) == templates[..at].first_where(other => other.name == name)
+    }
+
     if catalog.templates.has(template.name) { fail TemplateError.repeated_template(template.name) }
     check_names(template)
     catalog.templates[template.name] = template
@@ -54,8 +83,15 @@ pub fn Catalog.of(templates: [Template]) -> Catalog {
 }
 
 fn check_names(template: Template) {
+  claim succeeds == template.is_sound()
+
   var names = Set<Text>()
-  for atom in template.atoms {
+  for at, atom in template.atoms {
+    invariant template.atoms[..at].all_distinct(earlier => earlier.name)
+    invariant every name: Text {
+      names.has(name) == any earlier in template.atoms[..at] { earlier.name == name }
+    }
+
     if not names.add(atom.name) { fail TemplateError.repeated_atom(template.name, atom.name) }
   }
 
