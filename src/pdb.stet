@@ -1,7 +1,9 @@
 // Makes a model from a PDB file and the templates of its residues.
+import ./bonding
 import ./model { Atom, Model, Resolution }
 import ./pdb_bonds { Gap }
 import ./pdb_records { AtomRecord, Records }
+import ./pdb_rules
 import ./templates { Catalog, Template }
 
 // The gaps are in the file's order. They're for the report, and have no say in the verdict.
@@ -45,6 +47,21 @@ pub fn read_model(
     every atom in result.model.atoms { 1 <= atom.serial <= pdb_records.lines_of(contents).size }
   }
 
+  // Two atoms are bonded exactly when a rule says so.
+  claim if succeeds {
+    Records.of(contents) returns records
+      and Catalog.of(templates) returns catalog
+      and has_the_bonds(result.model, records, catalog)
+  }
+
+  claim if succeeds {
+    Records.of(contents) returns records
+      and Catalog.of(templates) returns catalog
+      and every gap: Gap {
+        result.gaps.has(gap) == pdb_rules.is_gap(records.atoms, catalog, gap.before, gap.after)
+      }
+  }
+
   catalog = Catalog.of(templates)
   records = Records.of(contents)
   if records.atoms.is_empty() { fail PdbError.no_atoms }
@@ -53,6 +70,25 @@ pub fn read_model(
   connections = pdb_bonds.connect(records, catalog)
   bonds = connections.bonds.map(((i, j)) => (atoms[i].serial, atoms[j].serial))
   Reading { model: Model { name, resolution: chosen, atoms, bonds }, gaps: connections.gaps }
+}
+
+// The model's atoms are the records', and `check` will take just those as bonded that a rule joins.
+spec fn has_the_bonds(model: Model, records: Records, catalog: Catalog) -> Bool {
+  model.atoms.size == records.atoms.size
+    and every i, atom in model.atoms { is_made_from(atom, records.atoms[i]) }
+    and every i in 0..model.atoms.size, j in 0..model.atoms.size {
+      bonding.is_listed(model.bonds, model.atoms[i].identity(), model.atoms[j].identity())
+        == (pdb_rules.gives_bond(records, catalog, i, j)
+          or pdb_rules.gives_bond(records, catalog, j, i))
+    }
+}
+
+spec fn is_made_from(atom: Atom, record: AtomRecord) -> Bool {
+  atom.serial == record.line_number
+    and atom.residue == record.id.residue
+    and atom.name == record.id.name
+    and atom.alternate == record.alternate
+    and atom.position == record.position
 }
 
 fn typed_atoms(records: [AtomRecord], catalog: Catalog) -> List<Atom> {

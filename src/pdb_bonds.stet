@@ -2,6 +2,10 @@
 import ./geometry { Distance }
 import ./model { Residue }
 import ./pdb_records { AtomName, AtomRecord, LineError, Link, LinkEnd, Records }
+import ./pdb_rules {
+  are_neighbors, are_together, chain_gives, gives_bond, is_gap, is_next, link_gives,
+  starts_position, template_gives,
+}
 import ./templates { Catalog }
 
 pub type Pair = (Size, Size)
@@ -21,6 +25,18 @@ data Position { chain: Text, number: Int, insertion: Text }
 type AtomIndex = Map<AtomName, List<Size>>
 
 pub fn connect(records: Records, catalog: Catalog) -> Connections {
+  claim if succeeds {
+    every i: Size, j: Size {
+      result.bonds.has((i, j)) == gives_bond(records, catalog, i, j)
+    }
+  }
+
+  claim if succeeds {
+    every gap: Gap {
+      result.gaps.has(gap) == is_gap(records.atoms, catalog, gap.before, gap.after)
+    }
+  }
+
   index = index_atoms(records.atoms)
   residues = Set.of(records.atoms.map(atom => atom.id.residue)).keys()
   var connections = connect_chains(records.atoms, index, residues, catalog)
@@ -33,9 +49,26 @@ fn can_coexist(a: AtomRecord, b: AtomRecord) -> Bool {
   a.alternate == "" or b.alternate == "" or a.alternate == b.alternate
 }
 
+spec fn is_index_of(index: AtomIndex, atoms: [AtomRecord]) -> Bool {
+  every id: AtomName, i: Size {
+    (index.get(id) is some(namesakes) and namesakes.has(i))
+      == (i < atoms.size and atoms[i].id == id)
+  }
+}
+
+spec fn are_the_residues(residues: [Residue], atoms: [AtomRecord]) -> Bool {
+  every residue: Residue {
+    residues.has(residue) == any atom in atoms { atom.id.residue == residue }
+  }
+}
+
 fn index_atoms(atoms: [AtomRecord]) -> AtomIndex {
+  claim if succeeds { is_index_of(result, atoms) }
+
   var index = AtomIndex()
   for at, atom in atoms {
+    invariant is_index_of(index, atoms[..at])
+
     edit namesakes = index.get_or_insert(atom.id, [])
     if namesakes.any(earlier => can_coexist(atoms[earlier], atom)) {
       fail LineError { line_number: atom.line_number, problem: :repeated_atom }
@@ -54,11 +87,26 @@ fn pairs_named(
   first: AtomName,
   second: AtomName,
 ) -> List<Pair> {
+  proved require is_index_of(index, atoms)
+  claim every i: Size, j: Size {
+    result.has((i, j))
+      == (are_together(atoms, i, j) and atoms[i].id == first and atoms[j].id == second)
+  }
+
   firsts = index.get(first) else return []
   seconds = index.get(second) else return []
   var pairs = List<Pair>()
-  for i in firsts {
-    for j in seconds {
+  for at, i in firsts {
+    invariant every a: Size, b: Size {
+      pairs.has((a, b)) == (firsts[..at].has(a) and seconds.has(b) and are_together(atoms, a, b))
+    }
+
+    for to, j in seconds {
+      invariant every a: Size, b: Size {
+        is_done = (firsts[..at].has(a) and seconds.has(b)) or (a == i and seconds[..to].has(b))
+        pairs.has((a, b)) == (is_done and are_together(atoms, a, b))
+      }
+
       if i != j and can_coexist(atoms[i], atoms[j]) { pairs.push((i, j)) }
     }
   }
@@ -72,10 +120,26 @@ fn template_bonds(
   residues: [Residue],
   catalog: Catalog,
 ) -> List<Pair> {
+  proved require is_index_of(index, atoms), are_the_residues(residues, atoms)
+  claim every i: Size, j: Size { result.has((i, j)) == template_gives(atoms, catalog, i, j) }
+
   var bonds = List<Pair>()
-  for residue in residues {
+  for at, residue in residues {
+    invariant every i: Size, j: Size {
+      bonds.has((i, j))
+        == (template_gives(atoms, catalog, i, j) and residues[..at].has(atoms[i].id.residue))
+    }
+
     template = catalog.template(residue.name) else continue
-    for (first, second) in template.bonds {
+    for to, (first, second) in template.bonds {
+      invariant every i: Size, j: Size {
+        bonds.has((i, j))
+          == (template_gives(atoms, catalog, i, j)
+            and (residues[..at].has(atoms[i].id.residue)
+              or (atoms[i].id.residue == residue
+                and template.bonds[..to].has((atoms[i].id.name, atoms[j].id.name)))))
+      }
+
       bonds.append(
         pairs_named(
           atoms,
@@ -91,8 +155,19 @@ fn template_bonds(
 }
 
 fn link_bonds(atoms: [AtomRecord], index: AtomIndex, links: [Link]) -> List<Pair> {
+  proved require is_index_of(index, atoms)
+  claim if succeeds {
+    every i: Size, j: Size {
+      result.has((i, j)) == any link in links { link_gives(atoms, link, i, j) }
+    }
+  }
+
   var bonds = List<Pair>()
-  for link in links {
+  for at, link in links {
+    invariant every i: Size, j: Size {
+      bonds.has((i, j)) == any done in links[..at] { link_gives(atoms, done, i, j) }
+    }
+
     pairs = pairs_named(atoms, index, link.first.id, link.second.id)
       .filter(((i, j)) => allows(link.first, atoms[i]) and allows(link.second, atoms[j]))
     if pairs.is_empty() {
@@ -115,8 +190,30 @@ fn connect_chains(
   residues: [Residue],
   catalog: Catalog,
 ) -> Connections {
+  proved require is_index_of(index, atoms), are_the_residues(residues, atoms)
+  claim every i: Size, j: Size {
+    result.bonds.has((i, j)) == chain_gives(atoms, catalog, i, j)
+  }
+
+  claim every gap: Gap {
+    result.gaps.has(gap) == is_gap(atoms, catalog, gap.before, gap.after)
+  }
+
   var bonds = List<Pair>(), gaps = List<Gap>()
-  for (before, after) in neighbors(atoms, residues) {
+  steps = neighbors(atoms, residues)
+  for at, (before, after) in steps {
+    invariant every i: Size, j: Size {
+      bonds.has((i, j))
+        == (chain_gives(atoms, catalog, i, j)
+          and steps[..at].has((atoms[i].id.residue, atoms[j].id.residue)))
+    }
+
+    invariant every gap: Gap {
+      gaps.has(gap)
+        == (is_gap(atoms, catalog, gap.before, gap.after)
+          and steps[..at].has((gap.before, gap.after)))
+    }
+
     tail = catalog.template(before.name)?.tail else continue
     head = catalog.template(after.name)?.head else continue
     pairs = pairs_named(
@@ -126,18 +223,32 @@ fn connect_chains(
       AtomName { residue: after, name: head },
     )
     is_jump = after.number != before.number and after.number != before.number + 1
-    if is_jump and not pairs.any(((i, j)) => is_short(atoms[i], atoms[j])) {
-      gaps.push(Gap { before, after })
-    } else {
-      bonds.append(pairs)
+    is_broken = is_jump and are_all_long(atoms, pairs)
+    prove every i: Size, j: Size {
+      pairs.has((i, j))
+        == (pdb_rules.are_tail_and_head(atoms, catalog, i, j)
+          and atoms[i].id.residue == before
+          and atoms[j].id.residue == after)
     }
+
+    prove is_broken == pdb_rules.are_apart(atoms, catalog, before, after)
+    prove are_neighbors(atoms, before, after)
+    if is_broken { gaps.push(Gap { before, after }) } else { bonds.append(pairs) }
   }
 
   Connections { bonds, gaps }
 }
 
-fn is_short(a: AtomRecord, b: AtomRecord) -> Bool {
-  geometry.distance(a.position, b.position) <= longest_bond_across_a_jump
+fn are_all_long(atoms: [AtomRecord], pairs: [Pair]) -> Bool {
+  claim result == every i in 0..atoms.size, j in 0..atoms.size {
+    if pairs.has((i, j)) {
+      geometry.distance(atoms[i].position, atoms[j].position).units > 2500
+    }
+  }
+
+  pairs.all(
+    ((i, j)) => geometry.distance(atoms[i].position, atoms[j].position) > longest_bond_across_a_jump
+  )
 }
 
 fn position_of(residue: Residue) -> Position {
@@ -146,22 +257,67 @@ fn position_of(residue: Residue) -> Position {
 
 // Pairs each residue with each at its chain's next position, in the order of `residues`.
 fn neighbors(atoms: [AtomRecord], residues: [Residue]) -> List<(Residue, Residue)> {
+  proved require are_the_residues(residues, atoms)
+  claim every before: Residue, after: Residue {
+    result.has((before, after)) == are_neighbors(atoms, before, after)
+  }
+
   next = next_positions(atoms)
   residues_at = residues.group_by(position_of)
   var pairs = List<(Residue, Residue)>()
-  for before in residues {
+  for at, before in residues {
+    invariant every a: Residue, b: Residue {
+      pairs.has((a, b))
+        == (residues[..at].has(a)
+          and residues.has(b)
+          and next.get(position_of(a)) == position_of(b))
+    }
+
     position = next.get(position_of(before)) else continue
-    for after in residues_at[position] { pairs.push((before, after)) }
+    pairs.append(residues_at[position].map(after => (before, after)))
   }
 
   pairs
 }
 
+// Whether `next` is right for the positions that start in the first `count` atoms.
+spec fn links_positions(next: Map<Position, Position>, atoms: [AtomRecord], count: Int) -> Bool {
+  every i in 0..atoms.size, j in 0..min(count, atoms.size) {
+    if is_next(atoms, i, j) {
+      next.get(position_of(atoms[i].id.residue)) == position_of(atoms[j].id.residue)
+    }
+  }
+    and every from, to in next {
+      any i in 0..atoms.size, j in 0..min(count, atoms.size) {
+        is_next(atoms, i, j)
+          and position_of(atoms[i].id.residue) == from
+          and position_of(atoms[j].id.residue) == to
+      }
+    }
+}
+
 // A position has no next one if it's the last of its chain, or if TER comes between.
 fn next_positions(atoms: [AtomRecord]) -> Map<Position, Position> {
+  claim links_positions(result, atoms, atoms.size)
+
   var seen = Set<Position>(), next = Map<Position, Position>()
   var chain_ends = Map<Text, Size>()  // the first atom of each chain's latest position
   for at, atom in atoms {
+    invariant links_positions(next, atoms, at)
+    invariant every position: Position {
+      seen.has(position) == any k in 0..at { position_of(atoms[k].id.residue) == position }
+    }
+
+    invariant every chain, end in chain_ends {
+      end < at and starts_position(atoms, end) and atoms[end].id.residue.chain == chain
+    }
+
+    invariant every k in 0..at {
+      if starts_position(atoms, k) {
+        chain_ends.get(atoms[k].id.residue.chain) is some(end) and k <= end
+      }
+    }
+
     position = position_of(atom.id.residue)
     if not seen.add(position) { continue }
     if chain_ends.get(position.chain) is some(end) and atoms[end].ter_count == atom.ter_count {

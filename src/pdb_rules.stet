@@ -1,0 +1,108 @@
+// Which atoms of a PDB file are bonded, in terms of its records and the templates. Claims compare
+// the bonds with these definitions, which are never run, and mustn't call the code that they judge.
+import ./geometry
+import ./model { Residue }
+import ./pdb_records { AtomRecord, Link, LinkEnd, Records }
+import ./templates { Catalog }
+
+// Whether a rule bonds these two atoms, when they're taken in this order.
+pub spec fn gives_bond(records: Records, catalog: Catalog, i: Int, j: Int) -> Bool {
+  template_gives(records.atoms, catalog, i, j)
+    or chain_gives(records.atoms, catalog, i, j)
+    or any link in records.links { link_gives(records.atoms, link, i, j) }
+}
+
+// Whether these are two atoms that can be there together.
+pub spec fn are_together(atoms: [AtomRecord], i: Int, j: Int) -> Bool {
+  0 <= i < atoms.size
+    and 0 <= j < atoms.size
+    and i != j
+    and not (atoms[i].alternate.size > 0
+      and atoms[j].alternate.size > 0
+      and atoms[i].alternate != atoms[j].alternate)
+}
+
+pub spec fn template_gives(atoms: [AtomRecord], catalog: Catalog, i: Int, j: Int) -> Bool {
+  are_together(atoms, i, j)
+    and atoms[i].id.residue == atoms[j].id.residue
+    and catalog.template(atoms[i].id.residue.name) is some(template)
+    and template.bonds.has((atoms[i].id.name, atoms[j].id.name))
+}
+
+pub spec fn link_gives(atoms: [AtomRecord], link: Link, i: Int, j: Int) -> Bool {
+  are_together(atoms, i, j)
+    and is_named_by(link.first, atoms[i])
+    and is_named_by(link.second, atoms[j])
+}
+
+pub spec fn is_named_by(end: LinkEnd, atom: AtomRecord) -> Bool {
+  atom.id == end.id and (end.alternate.size == 0 or atom.alternate == end.alternate)
+}
+
+pub spec fn chain_gives(atoms: [AtomRecord], catalog: Catalog, i: Int, j: Int) -> Bool {
+  are_tail_and_head(atoms, catalog, i, j)
+    and are_neighbors(atoms, atoms[i].id.residue, atoms[j].id.residue)
+    and not are_apart(atoms, catalog, atoms[i].id.residue, atoms[j].id.residue)
+}
+
+pub spec fn is_gap(atoms: [AtomRecord], catalog: Catalog, before: Residue, after: Residue) -> Bool {
+  are_neighbors(atoms, before, after)
+    and catalog.template(before.name)?.tail is not none
+    and catalog.template(after.name)?.head is not none
+    and are_apart(atoms, catalog, before, after)
+}
+
+pub spec fn are_tail_and_head(atoms: [AtomRecord], catalog: Catalog, i: Int, j: Int) -> Bool {
+  are_together(atoms, i, j)
+    and catalog.template(atoms[i].id.residue.name)?.tail == atoms[i].id.name
+    and catalog.template(atoms[j].id.residue.name)?.head == atoms[j].id.name
+}
+
+// The numbering jumps, and none of the two residues' bonds would measure 2.500 Å or less.
+pub spec fn are_apart(
+  atoms: [AtomRecord],
+  catalog: Catalog,
+  before: Residue,
+  after: Residue,
+) -> Bool {
+  not (0 <= after.number - before.number <= 1) and every i: Size, j: Size {
+    if are_tail_and_head(atoms, catalog, i, j)
+        and atoms[i].id.residue == before
+        and atoms[j].id.residue == after {
+      geometry.distance(atoms[i].position, atoms[j].position).units > 2500
+    }
+  }
+}
+
+// Both residues are in the file, and `after` is at the next position of the chain.
+pub spec fn are_neighbors(atoms: [AtomRecord], before: Residue, after: Residue) -> Bool {
+  any atom in atoms { atom.id.residue == before }
+    and any atom in atoms { atom.id.residue == after }
+    and any i in 0..atoms.size, j in 0..atoms.size {
+      share_position(atoms[i].id.residue, before)
+        and share_position(atoms[j].id.residue, after)
+        and is_next(atoms, i, j)
+    }
+}
+
+// Each atom is the first of its position. They're of one chain, with no other position of that
+// chain and no TER between them.
+pub spec fn is_next(atoms: [AtomRecord], i: Int, j: Int) -> Bool {
+  i < j
+    and starts_position(atoms, i)
+    and starts_position(atoms, j)
+    and atoms[i].id.residue.chain == atoms[j].id.residue.chain
+    and atoms[i].ter_count == atoms[j].ter_count
+    and every k in i + 1..j {
+      not (starts_position(atoms, k) and atoms[k].id.residue.chain == atoms[i].id.residue.chain)
+    }
+}
+
+pub spec fn starts_position(atoms: [AtomRecord], i: Int) -> Bool {
+  0 <= i < atoms.size
+    and every k in 0..i { not share_position(atoms[k].id.residue, atoms[i].id.residue) }
+}
+
+pub spec fn share_position(a: Residue, b: Residue) -> Bool {
+  a.chain == b.chain and a.number == b.number and a.insertion == b.insertion
+}
