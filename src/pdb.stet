@@ -62,6 +62,18 @@ pub fn read_model(
       }
   }
 
+  // `check` can't refuse the model for a serial number or a bond that the depositor never wrote.
+  claim if succeeds {
+    bonding.makes_sense(result.model.identities(), result.model.bonds)
+  }
+
+  // No guess can hide a clash between two chains. Only the file's own SSBOND or LINK can bond them.
+  claim if succeeds and Records.of(contents) returns records and records.links.is_empty() {
+    every a in result.model.atoms, b in result.model.atoms {
+      if result.model.bonds.has((a.serial, b.serial)) { a.residue.chain == b.residue.chain }
+    }
+  }
+
   catalog = Catalog.of(templates)
   records = Records.of(contents)
   if records.atoms.is_empty() { fail PdbError.no_atoms }

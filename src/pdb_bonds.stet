@@ -6,7 +6,7 @@ import ./pdb_rules {
   are_neighbors, are_together, chain_gives, gives_bond, is_gap, is_next, link_gives,
   starts_position, template_gives,
 }
-import ./templates { Catalog }
+import ./templates { Catalog, Template }
 
 pub type Pair = (Size, Size)
 
@@ -24,6 +24,7 @@ data Position { chain: Text, number: Int, insertion: Text }
 // Each name's atoms, which are its alternates.
 type AtomIndex = Map<AtomName, List<Size>>
 
+// Every residue has to have a template.
 pub fn connect(records: Records, catalog: Catalog) -> Connections {
   claim if succeeds {
     every i: Size, j: Size {
@@ -43,6 +44,10 @@ pub fn connect(records: Records, catalog: Catalog) -> Connections {
   connections.bonds.append(template_bonds(records.atoms, index, residues, catalog))
   connections.bonds.append(link_bonds(records.atoms, index, records.links))
   connections
+}
+
+fn template_of(residue: Residue, catalog: Catalog) -> read Template {
+  catalog.template(residue.name) else panic("a residue with no template has been refused")
 }
 
 fn can_coexist(a: AtomRecord, b: AtomRecord) -> Bool {
@@ -130,7 +135,7 @@ fn template_bonds(
         == (template_gives(atoms, catalog, i, j) and residues[..at].has(atoms[i].id.residue))
     }
 
-    template = catalog.template(residue.name) else continue
+    template = template_of(residue, catalog)
     for to, (first, second) in template.bonds {
       invariant every i: Size, j: Size {
         bonds.has((i, j))
@@ -214,8 +219,8 @@ fn connect_chains(
           and steps[..at].has((gap.before, gap.after)))
     }
 
-    tail = catalog.template(before.name)?.tail else continue
-    head = catalog.template(after.name)?.head else continue
+    tail = template_of(before, catalog).tail else continue
+    head = template_of(after, catalog).head else continue
     pairs = pairs_named(
       atoms,
       index,
