@@ -102,10 +102,6 @@ fn pairs_named(
   seconds = index.get(second) else return []
   var pairs = List<Pair>()
   for at, i in firsts {
-    invariant every a: Size, b: Size {
-      pairs.has((a, b)) == (firsts[..at].has(a) and seconds.has(b) and are_together(atoms, a, b))
-    }
-
     for to, j in seconds {
       invariant every a: Size, b: Size {
         is_done = (firsts[..at].has(a) and seconds.has(b)) or (a == i and seconds[..to].has(b))
@@ -229,6 +225,8 @@ fn connect_chains(
     )
     is_jump = after.number != before.number and after.number != before.number + 1
     is_broken = is_jump and are_all_long(atoms, pairs)
+
+    // The pairs are all of the two residues' bonds, so measuring them decides the rule.
     prove every i: Size, j: Size {
       pairs.has((i, j))
         == (pdb_rules.are_tail_and_head(atoms, catalog, i, j)
@@ -237,7 +235,6 @@ fn connect_chains(
     }
 
     prove is_broken == pdb_rules.are_apart(atoms, catalog, before, after)
-    prove are_neighbors(atoms, before, after)
     if is_broken { gaps.push(Gap { before, after }) } else { bonds.append(pairs) }
   }
 

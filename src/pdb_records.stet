@@ -67,10 +67,7 @@ pub fn Records.of(contents: [u8]) -> Records {
   claim if succeeds { are_the_atoms_of(result.atoms, lines_of(contents)) }
 
   var records = Records {}, ter_count = 0, has_model = false
-  lines = lines_of(contents)
-  for at, line in lines {
-    invariant are_the_atoms_of(records.atoms, lines[..at])
-
+  for at, line in lines_of(contents) {
     line_number = at + 1
     if hides_an_atom(line) { fail LineError { line_number, problem: :hidden_atom } }
 

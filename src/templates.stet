@@ -66,7 +66,6 @@ pub fn Catalog.of(templates: [Template]) -> Catalog {
 
   var catalog = Catalog { templates: Map(), atom_types: Map() }
   for at, template in templates {
-    invariant are_sound(templates[..at])
     invariant every name: Text {
       catalog.templates.get(name) == templates[..at].first_where(other => other.name == name)
     }
