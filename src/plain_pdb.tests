@@ -233,3 +233,29 @@ test "the two agree on files that call on every rule" {
   expect seen.keys().sorted()
     == ["chain", "empty_link", "gap", "jump", "link", "repeated_atom", "ssbond", "template"]
 }
+
+// A jump in numbering is where coordinates have a say in the bonds.
+test "turning and shifting a file keeps its bonds and gaps" (seed: u64, thousandths: u16) {
+  entries = random_entries(seed)
+  shift = FineLength.units(1_000_000 * Int(thousandths))
+  moved = entries.map(entry => {
+    :atom(atom) = entry else return entry
+    Entry.atom(Atom { ..atom, position: Point { ..atom.position, x: shift - atom.position.x } })
+  })
+
+  expect connections_of(moved) == connections_of(entries)
+}
+
+// None if the file is refused.
+fn connections_of(entries: [Entry]) -> (List<(Int, Int)>, List<Gap>)? {
+  reading = pdb.read_model(
+    entries.map(line_of).join("\n"),
+    "model",
+    all_templates(),
+    2,
+  ) catch LineError(_) {
+    return none
+  }
+
+  (reading.model.bonds, reading.gaps)
+}
