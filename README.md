@@ -48,6 +48,51 @@ This row lets an octahedral metal site pass, which has angles of both 90° and 1
 {"types": ["OW", "MG", "OW"], "ideal": 90, "sigma": 5, "also": [{"ideal": 180, "sigma": 6}]}
 ```
 
+## PDB files
+
+With `--residues FILE`, the model is a PDB file, and FILE has a template for each kind of residue:
+
+    tmp/main sample/damaged.pdb --residues sample/residues.json --tables sample/tables.json \
+      --peers sample/peers.json --criteria sample/criteria.json
+
+```json
+[{"name": "GLY", "atoms": [{"name": "N", "type": "NH1"}, …], "bonds": [["N", "CA"], …],
+  "head": "N", "tail": "C"}]
+```
+
+`head` and `tail` are optional. sample/residues.json has water and the twenty amino acids, with OXT
+and without hydrogens. sample/tables.json has only the rows that the helix needs, so other models
+need fuller tables.
+
+Columns are those of PDB format 3.3. Each ATOM or HETATM line is an atom, typed by its residue's
+template. The model's name is the file's, without folders or its last extension. Its resolution is
+`--resolution`, or else that in `REMARK   2 RESOLUTION.` Serial numbers, occupancies and lines that
+aren't named here are ignored.
+
+A bond between two names joins every two such atoms that can be there together, and a bond that's
+given in two ways is one bond.
+
+- **A template's bonds** hold within each residue, however far apart the atoms are. A missing atom
+  is no fault, and its bonds are left out.
+- **The chain.** A position is a chain, number and insertion code, and positions go in the order of
+  their first lines. Each residue's tail is bonded to the head of each residue at its chain's next
+  position, unless TER comes between those first lines.
+- **A gap.** If the next number is neither the same nor one more, two such residues are bonded only
+  if one of their bonds would measure 2.500 Å or less. Otherwise the report has a line like
+  `Gap in the chain: A/ALA3 to A/ALA7.`, which changes no verdict.
+- **SSBOND** bonds two residues' SG atoms, and **LINK** the two atoms that it names, where a blank
+  alternate means any. Either is skipped if its symmetry codes differ, where blank means 1555.
+
+Besides what's refused in JSON, these get no verdict:
+
+- Residues with no template, and atoms that their template lacks. One error names them all.
+- An atom's line that ends before column 54 or has a bad number or alternate, an atom that can be
+  there with an earlier one of its residue and name, an SSBOND or LINK that isn't skipped and joins
+  no two atoms, or a second MODEL line. The error gives the line.
+- No resolution, or `--resolution` without `--residues`.
+- Even if unused: two templates of one name, two atoms of one name in a template, a bond from an
+  atom to itself, or a bond, head or tail that names an atom which its template lacks.
+
 ## The library
 
 `check`, in src/release_check.stet, takes the same four inputs as values and returns a `Report`.
@@ -65,6 +110,15 @@ pub fn worst_spot(model: Model, tables: Tables, peers: [Peer], criteria: Criteri
   report = release_check.check(model, tables, peers, criteria)
   report.spots.first()?.residues
 }
+```
+
+`read_model`, in src/pdb.stet, makes a model from a PDB file's text or bytes, and also returns its
+gaps. Each atom's serial number is the number of its line.
+
+```stet
+reading = pdb.read_model(text, "1abc", templates)  // A fourth argument overrides the resolution.
+report = release_check.check(reading.model, tables, peers, criteria)
+printed = report_text.render(report, reading.model, criteria, reading.gaps)
 ```
 
 ## How a model is judged
@@ -92,8 +146,20 @@ NOTES.md has the finer rules.
 
 ## Limits
 
-- **The list of bonds is taken on trust.** An atom that has lost its bonds and drifted away is no
-  finding.
+- **A JSON model's list of bonds is taken on trust,** and so are templates. An atom that has lost
+  its bonds and drifted away is no finding.
+- **A PDB file's chain can be guessed wrong.**
+  - A loop that's missing with no jump in numbering is bonded across, and shows as a very long
+    bond. So does a missing TER between two molecules that are numbered straight on in one chain.
+    Add a TER.
+  - A real bond of over 2.500 Å at a jump in numbering is taken for a gap, so it's no finding. A LINK
+    gets it checked, though the gap is still reported.
+  - A TER, or a water or ligand that's listed in the middle of its chain, breaks the chain with no
+    gap reported. The atoms that should be bonded then clash.
+  - A free amino acid that follows its chain with the next number and no TER is bonded to it.
+- **Other bonds need an SSBOND or a LINK,** such as one that closes a cyclic peptide. CONECT is
+  ignored, and the crystal's other copies of the model aren't checked at all.
+- **A PDB file that's cut short between atoms is a smaller model,** since missing atoms are no fault.
 - **A mirror image gets the same report,** though its amino acids have the wrong hand.
 - **A whole chain of bonds in one conformation is enough** to keep two atoms from clashing. So where
   a disulfide is half broken, one cysteine's CB can't clash with the other's sulfur.
@@ -104,17 +170,19 @@ NOTES.md has the finer rules.
   few peers, a low rank no longer calls for a revision.
 - **Alternates with different residue names are two residues,** so the findings of SER 5 and PRO 5
   can be in two spots.
-- **No model is refused for its cost.** One of 2.5 million atoms took 5 seconds and 2 GB. Every
-  clash is listed, so atoms that are piled in one place cost the square of their number: 3,000 of
-  them took 2.4 seconds and 1.7 GB, and 5,000 took 4.8 GB. 100 atoms that are all bonded to each
-  other, and overlap 100 more, took 7 seconds at a `bonded_within` of 3, and far longer at 4. Each
-  angle is tried against every ideal of its row, so 20,000 angles with 180,001 each took 22 seconds.
+- **No model is refused for its cost.** One of 2.5 million atoms took 5 seconds and 2 GB, or from a
+  PDB file 6 seconds and 2.3 GB. Every clash is listed, so atoms that are piled in one place cost
+  the square of their number: 3,000 of them took 2.4 seconds and 1.7 GB, and 5,000 took 4.8 GB. 100
+  atoms that are all bonded to each other, and overlap 100 more, took 7 seconds at a `bonded_within`
+  of 3, and far longer at 4. Each angle is tried against every ideal of its row, so 20,000 angles
+  with 180,001 each took 22 seconds.
 
 ## What's proved, and what's only tested
 
 The claims are on `check`, and in src/harms.stet, src/moving.stet and src/reordering.stet. They
 compare the report with the model, tables, peers and criteria themselves, by the definitions that
-src/rules.stet gathers.
+src/rules.stet gathers. Those about PDB files are on `read_model` and `Catalog.of`, and their
+definitions of bonds are in src/pdb_rules.stet.
 
 These are proved, for all inputs:
 
@@ -142,11 +210,19 @@ These are proved, for all inputs:
   So does any other turn, if the model has three decimal places, the turned coordinates are right to
   within 1 in the ninth, and no bond or radius is over 30 Å. The proof takes a turn's matrix to be
   of fractions, which can come as close as you like to any turn.
+- **A PDB file's atoms.** Unless the file is refused, each ATOM or HETATM line is exactly one atom.
+- **A PDB file's bonds.** Given the atoms, TERs and links that were read from it, two atoms are
+  bonded exactly when a rule above says so, and the gaps are exactly those described. Two chains
+  are bonded only if there's an SSBOND or a LINK. `check` never refuses the model for a serial
+  number or for a bond that doesn't join two atoms.
+- **Templates** are taken as faulty in exactly the cases above.
 
 The proofs stop here:
 
-- They take the list of bonds on trust, and don't cover a turn that's rounded to fewer places, as
+- They take a JSON model's bonds on trust, and don't cover a turn that's rounded to fewer places, as
   the limits above say.
+- Moving is proved of a model with its bonds given. That a move keeps a PDB file's bonds, where its
+  numbering jumps, is only tested.
 - An angle is worked out from its triangle's three sides in floats, by `Triangle.checked_angle`.
   That formula is only tested, against another one. The sides are proved, as is every distance.
 - `check` is proved not to crash, with three exceptions, which are checked at run time: that formula
@@ -159,6 +235,10 @@ These are only tested:
   order of tied spots, and the order of a spot's findings and of the reasons.
 - That the order of the tables changes nothing else in a report, such as the order of its spots.
 - Which error a refusal gives.
+- Reading a PDB file's columns, TERs, links and resolution, that other lines give no atom, its atoms'
+  types, the order of its gaps, and which files are refused or could crash the reader.
+- That a PDB file's report is that of the same model in JSON, but for its gaps. Both go through the
+  same `check`.
 - The command: reading the files and their coordinates, printing the report, and the exit codes.
 
 The ranges of the inputs, the names of alternates, that a model has an atom, and that no row gives
@@ -167,5 +247,6 @@ the library can't build a value that breaks one, and panics if it tries.
 
 Whole reports are compared, field by field, with a slow, plain version on random models. Those
 include water, insertion codes, tied spots, tied ideals, and alternates that break a chain of bonds.
-Scripts run a model of 255,000 atoms, and rows of 180,001 ideals. The results haven't been compared
-with another validation program's.
+So are the atoms, bonds and gaps of random PDB files. Scripts run a model of 255,000 atoms, in JSON
+and as a PDB file, and rows of 180,001 ideals. The results haven't been compared with another
+validation program's, and no file from the Protein Data Bank has been tried.
