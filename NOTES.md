@@ -2,12 +2,13 @@
 
 ## Open questions about the spec
 
-1. Is there a gap where the numbering jumps and the two residues have no bond to measure? That
-   happens if the tail or the head is a missing atom, or if they're in different alternates. Today
-   there is, since none of their bonds is 2.500 Å or less. If a template has no tail or no head, as
-   water's hasn't, there's no gap.
-2. Where chains are interleaved, which end of a gap gives its place "in the file's order"? Today
-   it's the first line of the residue before the gap, and then that of the one after it.
+1. Can an explanation release a model that has a severe finding? The ticket for `--explanations`
+   releases a model once all its spots are answered, and its only exceptions are scores and
+   percentiles. But rule 5 below says that such a model is never released, and the ticket doesn't
+   name that rule. So today it stays at `revise`, with its explanations printed.
+2. Should one explanation answer two spots whose residues are printed alike? It takes odd names,
+   such as two chains that differ only in a control character. Today it answers both, and is printed
+   under each, since there's no other way to name either.
 
 ## Rules that must always hold
 
@@ -16,7 +17,7 @@
 3. Moving the whole model never changes its verdict.
 4. No peer ranking is given when there are fewer comparable models than the supplied minimum.
 5. A model with a distorted bond, a distorted angle or a clash is never released unexplained, and
-   one with a severe finding is never released at all.
+   one with a severe finding is never released at all, even if it's explained.
 6. Every finding is in exactly one trouble spot, and the most important spot comes first.
 7. An angle is a finding exactly when it's at least `flag_at` sigmas from every one of its ideals.
 8. The order of the tables' rows, and of a row's ideals, never changes a report.
@@ -24,6 +25,8 @@
 10. Two atoms of a PDB file are bonded exactly when a template, the chain, an SSBOND or a LINK says
     so, by the rules in README.md.
 11. But for its gaps, a PDB file's report is that of the same model in JSON.
+12. Explanations never hide a finding, or change a count, a score, a rank or the order of the spots.
+13. A model with an unanswered spot never gets the verdict `release`.
 
 ## Other rules that a user would notice
 
@@ -62,8 +65,14 @@
   within the resolution window, the report says that it was left out, straight after the line about
   the ranking. Two peers with one name are refused.
 - A model that can't be ranked isn't held back for that. It's judged by the other criteria.
-- Any trouble spot calls for an explanation. A severe finding, a score that's over its limit or a
-  rank that's too low calls for a revision.
+- Any trouble spot calls for an explanation, and a model is released once each has one. A severe
+  finding, a score that's over its limit or a rank that's too low calls for a revision, whatever is
+  explained.
+- An explanation's residue is compared with the printed one as it stands, so case and spaces matter,
+  and a control character in a name has to be written as the U+FFFD that replaces it.
+- An explanation that's given twice is printed twice, whether it's used or not.
+- An explanation's residue or text is blank if it has only white space, which includes tabs, line
+  breaks and Unicode's other spaces, even those of no width.
 - A tie with a peer goes to the model, so a score of 0 is always in first place.
 - Spots of equal importance are in the order of their first findings: bonds, angles and then
   clashes, each in the order of the model's atoms, where an angle goes by its vertex first. In a
@@ -87,6 +96,9 @@
 - A file name's leading dot doesn't start an extension.
 - Any TER ends every chain, whichever it names. A water or a ligand is a position like any other, so
   one that's listed in the middle of its chain breaks the chain there.
+- A jump in numbering with no bond to measure is a gap, as when the tail or the head is a missing
+  atom, or they're in different alternates. If a template has no tail or no head, there's no gap.
+- Gaps go by the first line of the residue before them, and then by that of the one after.
 - SSBOND and LINK name a residue by its name too. An alternate in a LINK matches only that alternate,
   and not an atom that has none. Symmetry codes are compared as text, and nothing else is read from
   a line that's skipped for them.
