@@ -1,5 +1,6 @@
 // Small models that several modules' tests use.
 import ./criteria { Comparison, Contacts, Criteria, Limits, PerKind, Score }
+import ./explanation { Explanation, NonBlank }
 import ./geometry { Coordinate, Point }
 import ./model { Atom, Model, Residue, Resolution, SerialPair }
 import ./ranking { Peer }
@@ -55,4 +56,8 @@ pub fn all_scores(score: Score) -> PerKind<Score> {
 
 pub fn peer(name: Str, resolution: Resolution, score: Score) -> Peer {
   Peer { name, resolution, scores: all_scores(score) }
+}
+
+pub fn explanation_of(label: NonBlank) -> Explanation {
+  Explanation { residue: label, text: "The density is clear." }
 }

@@ -1,5 +1,6 @@
 // A structure model, as its depositor gives it.
 import json { Json }
+import printf
 import ./geometry { Distance, Point }
 
 // The level of detail that a model was measured at, in ångströms. Smaller is finer.
@@ -84,6 +85,9 @@ pub fn Residue.label(self) -> Text {
   number = if stands_out { "{@number}" } else { "({@number})" }
   "{@chain}/{@name}{number}{@insertion}"
 }
+
+// The label as a spot lists it in a report, and so as an explanation has to give it.
+pub fn Residue.printed_label(self) -> Text { printf.replace_control_chars(@label()) }
 
 // As in "A/ALA12/CA", or "A/SER7/OG:B" in an alternate conformation.
 pub fn Atom.label(self) -> Text {

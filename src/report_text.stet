@@ -82,7 +82,7 @@ fn ranking_line(report: Report, model: Model, criteria: Criteria) -> Text {
 }
 
 fn spot_lines(spot: Spot, model: Model, criteria: Criteria) -> Text {
-  var text = printable(spot.residues.map(residue => residue.label()).join(", ")) + "\n"
+  var text = spot.residues.map(residue => residue.printed_label()).join(", ") + "\n"
   for found in spot.findings {
     severity = if found.is_severe(criteria.limits) { "severe " } else { "" }
     atoms = printable(found.atoms.map(index => model.atoms[index].label()).join(" "))

@@ -2,12 +2,14 @@
 // residue, or if a chain of findings links them that way.
 import graph { UnionFind }
 import ./criteria { Limits, PerKind }
+import ./explanation { Explanation }
 import ./finding { Finding, name_real_atoms }
 import ./model { Identity, Residue }
 
 pub data Spot {
-  residues: List<Residue>,  // in the model's order
-  findings: List<Finding>,  // the most important first
+  residues: List<Residue>,               // in the model's order
+  findings: List<Finding>,               // the most important first
+  explanations: List<Explanation> = [],  // those that answer it, in the order they were given
 }
 
 pub spec fn findings_in(spots: [Spot]) -> [Finding] { spots.flat_map(spot => spot.findings) }
