@@ -1,13 +1,20 @@
 // Random inputs that come close to the thresholds, so that every verdict turns up.
 import random { Rng }
 import ./criteria { Criteria, Hundredths, Limits, PerKind, Score }
+import ./explanation { Explanation }
 import ./fixtures { carbon, model_of, residue, simple_tables, usual_criteria }
 import ./geometry { Degrees, FineLength, Point, Quantity }
 import ./model { Atom, Model, Residue }
 import ./ranking { Peer }
 import ./tables { AngleRow, FurtherIdeal, LengthRow, Sigma, Tables }
 
-pub data Inputs { model: Model, tables: Tables, peers: List<Peer>, criteria: Criteria }
+pub data Inputs {
+  model: Model,
+  tables: Tables,
+  peers: List<Peer>,
+  criteria: Criteria,
+  explanations: List<Explanation>,
+}
 
 const type_names: List<Text> = ["C", "N", "O", "W"]
 
@@ -22,7 +29,17 @@ pub fn random_inputs(seed: u64) -> Inputs {
   }
 
   peers = List.filled_by(rng.below(8), index => random_peer(edit rng, index))
-  Inputs { model: random_model(edit rng), tables: full_tables(edit rng), peers, criteria }
+  model = random_model(edit rng)
+  tables = full_tables(edit rng)
+  Inputs { model, tables, peers, criteria, explanations: random_explanations(edit rng, model) }
+}
+
+// Each is for the residue of some atom, which may be in no spot. A third of the lists are empty.
+fn random_explanations(edit rng: Rng, model: Model) -> List<Explanation> {
+  List.filled_by([0, 2, model.atoms.size][rng.below(3)], index => Explanation {
+    residue: model.atoms[rng.below(model.atoms.size)].residue.label(),
+    text: "Answer {index}.",
+  })
 }
 
 // Each kind has its own limits, so the wrong kind's would show.

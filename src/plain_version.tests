@@ -1,6 +1,7 @@
 // A slow version of the whole check, by the rules in README.md and NOTES.md. It calls none of the
 // library's code, compares every pair and triple of atoms, and measures in floats.
 import ./criteria { Hundredths, Kind, Limits, PerKind, Score }
+import ./explanation { Explanation }
 import ./finding { Finding }
 import ./generated { Inputs, random_inputs }
 import ./geometry { Quantity }
@@ -194,6 +195,11 @@ fn finding_of(fault: Fault) -> Finding {
   }
 }
 
+// The random models' names have no digits or control characters, so they're printed as they are.
+fn is_listed(explanation: Explanation, residues: [Residue]) -> Bool {
+  residues.any(one => explanation.residue == "{one.chain}/{one.name}{one.number}{one.insertion}")
+}
+
 fn spot_of(inputs: Inputs, group: [Fault]) -> Spot {
   var residues = List<Residue>()
   for index, atom in inputs.model.atoms {
@@ -201,7 +207,11 @@ fn spot_of(inputs: Inputs, group: [Fault]) -> Spot {
   }
 
   singles = most_important_first(inputs, group.map(fault => List.filled(1, fault)))
-  Spot { residues, findings: singles.map(single => finding_of(single[0])) }
+  Spot {
+    residues,
+    findings: singles.map(single => finding_of(single[0])),
+    explanations: inputs.explanations.filter(given => is_listed(given, residues)),
+  }
 }
 
 fn plain_spots(inputs: Inputs, faults: [Fault]) -> List<Spot> {
@@ -259,9 +269,10 @@ fn plain_report(inputs: Inputs) -> Report {
     }
   }
 
+  spots = plain_spots(inputs, faults)
   verdict: Verdict = if not objections.is_empty() {
     :revise
-  } else if faults.is_empty() {
+  } else if spots.all(spot => inputs.explanations.any(given => is_listed(given, spot.residues))) {
     :release
   } else {
     :release_with_explanations
@@ -274,13 +285,18 @@ fn plain_report(inputs: Inputs) -> Report {
     found,
     scores,
     ranking,
-    spots: plain_spots(inputs, faults),
+    spots,
+    unused_explanations: inputs.explanations.filter(
+      given => not spots.any(spot => is_listed(given, spot.residues))
+    ),
   }
 }
 
 fn expect_agreement(inputs: Inputs) {
-  expect release_check.check(inputs.model, inputs.tables, inputs.peers, inputs.criteria)
-    == plain_report(inputs)
+  Inputs { model, tables, peers, criteria, explanations } = inputs
+  expect release_check.check(model, tables, peers, criteria, explanations) == plain_report(inputs)
+  expect release_check.check(model, tables, peers, criteria)
+    == plain_report(Inputs { ..inputs, explanations: [] })
 }
 
 test "the library agrees with the plain version" (seed: u64) {

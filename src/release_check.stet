@@ -1,10 +1,12 @@
 // The library's entry point: `check` judges a model against an institute's release criteria.
 part faults, harms, moving, reordering
 
+import ./answers
 import ./bonding { Bonding }
 import ./clashes { reports_clashes }
 import ./criteria { Criteria, Kind, Limits, PerKind, Score }
 import ./distortions { angle_finding, check_bond, reports_angles, reports_bonds }
+import ./explanation { Explanation }
 import ./finding { Finding, count_at, name_real_atoms }
 import ./geometry { Degrees, Point }
 import ./model { Model, Resolution }
@@ -25,14 +27,21 @@ pub data Report {
   found: PerKind<Size>,         // how many findings there are of each kind
   scores: PerKind<Score>,
   ranking: Ranking,
-  spots: List<Spot>,  // the most important first
+  spots: List<Spot>,                       // the most important first
+  unused_explanations: List<Explanation>,  // those that answer no spot
 }
 
 // The findings of all the spots.
 pub spec fn Report.findings(self) -> [Finding] { spots.findings_in(@spots) }
 
 // Fails if the inputs contradict themselves, or if the tables don't cover the model.
-pub fn check(model: Model, tables: Tables, peers: [Peer], criteria: Criteria) -> Report {
+pub fn check(
+  model: Model,
+  tables: Tables,
+  peers: [Peer],
+  criteria: Criteria,
+  explanations: [Explanation] = [],
+) -> Report {
   // Acceptable inputs get a verdict. What's excepted can't really happen: a recursion that's at
   // most 4 deep running out of stack, an angle outside 0° to 180°, and a score of 92 trillion
   // findings.
@@ -95,7 +104,7 @@ pub fn check(model: Model, tables: Tables, peers: [Peer], criteria: Criteria) ->
 
   topology = topology_of(model, tables)
   findings = find_all(topology, model.positions(), criteria)
-  report = assess(model.name, model.resolution, topology, findings, peers, criteria)
+  report = assess(model.name, model.resolution, topology, findings, peers, criteria, explanations)
   proof bonds_are_the_models(findings, model, tables, criteria, topology)
   proof angles_are_the_models(findings, model, tables, criteria, topology)
   proof clashes_are_the_models(findings, model, tables, criteria, topology)
@@ -120,14 +129,17 @@ spec fn has_true_scores(report: Report) -> Bool {
   }
 }
 
-// The counts match the spots. A model is released outright exactly when nothing was found, and a
-// severe finding always stops it.
+// The counts match the spots. A model is released if nothing was found, and otherwise exactly when
+// there's no objection and every spot is answered. A severe finding always stops it.
 spec fn is_fair(report: Report, criteria: Criteria) -> Bool {
   findings = report.findings()
   every kind: Kind {
     report.found.get(kind) == findings.count(found => found.kind == kind)
   }
-    and (report.verdict == :release) == findings.is_empty()
+    and (report.verdict == :release or not findings.is_empty())
+    and (report.verdict == :release)
+      == (report.objections.is_empty()
+        and every spot in report.spots { spot.explanations.size > 0 })
     and every found in findings {
       if found.deviation >= criteria.limits.get(found.kind).severe_at { report.verdict == :revise }
     }
@@ -180,6 +192,7 @@ fn assess(
   findings: [Finding],
   peers: [Peer],
   criteria: Criteria,
+  explanations: [Explanation],
 ) -> Report {
   proved require name_real_atoms(findings, topology.atoms.size)
   proved require every found in findings {
@@ -231,17 +244,20 @@ fn assess(
 
   standing = ranking.rank_model(name, resolution, scores, peers, criteria.comparison)
   objections = verdict.objections(findings, scores, standing.ranks, criteria.limits)
+  var trouble_spots = spots.find_spots(findings, topology.atoms, criteria.limits)
+  unused_explanations = answers.answer_spots(edit trouble_spots, explanations)
   Report {
     verdict: verdict.decide(
       has_objections: not objections.is_empty(),
-      has_findings: not findings.is_empty(),
+      has_unanswered_spot: trouble_spots.any(spot => spot.explanations.is_empty()),
     ),
     objections,
     checked,
     found,
     scores,
     ranking: standing,
-    spots: spots.find_spots(findings, topology.atoms, criteria.limits),
+    spots: trouble_spots,
+    unused_explanations,
   }
 }
 

@@ -1,6 +1,8 @@
 import random
-import ./fixtures { carbon, model_of, on_x_axis, peer, simple_tables, usual_criteria }
-import ./generated { random_inputs, shuffled }
+import ./fixtures {
+  carbon, explanation_of, model_of, on_x_axis, peer, simple_tables, usual_criteria,
+}
+import ./generated { Inputs, random_inputs, shuffled }
 import ./geometry { Coordinate }
 import ./model { Atom }
 
@@ -21,8 +23,9 @@ fn outcome(
   model: Model,
   peers: [Peer] = [],
   criteria: Criteria = usual_criteria(),
+  explanations: [Explanation] = [],
 ) -> (Verdict, List<Objection>) {
-  report = check(model, simple_tables(), peers, criteria)
+  report = check(model, simple_tables(), peers, criteria, explanations)
   (report.verdict, report.objections)
 }
 
@@ -60,6 +63,35 @@ test "a rank may be as low as the minimum" {
   expect outcome(ten_bonds(1.6), peers, criteria) == (:release_with_explanations, [])
 }
 
+test "a model is released once each of its spots is answered" {
+  var model = ten_bonds(1.6), criteria = usual_criteria()
+  model.atoms[3].position.x = 1.6
+  criteria.limits.bonds.max_score = 200
+  (first, also_first, second) =
+    (explanation_of("A/ALA1"), explanation_of("A/ALA2"), explanation_of("A/ALA4"))
+  expect outcome(model, [], criteria, [first, also_first]) == (:release_with_explanations, [])
+  expect outcome(model, [], criteria, [second, second]) == (:release_with_explanations, [])
+  expect outcome(model, [], criteria, [second, first]) == (:release, [])
+}
+
+test "an unused explanation changes no verdict" {
+  unused = [explanation_of("A/ALA3")]
+  expect outcome(ten_bonds(1.5), explanations: unused) == (:release, [])
+  expect outcome(ten_bonds(1.6), explanations: unused) == (:release_with_explanations, [])
+}
+
+test "an explanation doesn't excuse a severe finding, a high score or a low rank" {
+  explanations = [explanation_of("A/ALA1")]
+  var strict = usual_criteria()
+  strict.limits.bonds.max_score = 99.99
+  expect outcome(ten_bonds(1.699), [], usual_criteria(), explanations) == (:release, [])
+  expect outcome(ten_bonds(1.7), [], usual_criteria(), explanations)
+    == (:revise, [:severe_finding(:bond)])
+  expect outcome(ten_bonds(1.6), [], strict, explanations) == (:revise, [:score_too_high(:bond)])
+  expect outcome(ten_bonds(1.6), flawless_peers(), usual_criteria(), explanations)
+    == (:revise, [:rank_too_low(:bond)])
+}
+
 // As in a disulfide that's broken in one conformation. Atom 2 bridges atoms 1 and 4, and atom 3 is
 // where it goes when it doesn't.
 test "an atom isn't bonded by way of a conformation that it's never there with" {
@@ -90,6 +122,17 @@ test "the random models get every verdict, ranked and unranked" {
   expect outcomes.size == 6
 }
 
+test "the random models get every verdict with a spot that's answered" {
+  var verdicts = Set<Verdict>()
+  for seed in 0..300 {
+    Inputs { model, tables, peers, criteria, explanations } = random_inputs(u64(seed))
+    report = check(model, tables, peers, criteria, explanations)
+    if report.spots.any(spot => not spot.explanations.is_empty()) { verdicts.add(report.verdict) }
+  }
+
+  expect verdicts.size == 3
+}
+
 fn turn(a: F64, b: F64, radians: F64) -> (F64, F64) {
   (a * radians.cos() - b * radians.sin(), a * radians.sin() + b * radians.cos())
 }
@@ -112,8 +155,8 @@ test "a model that's turned and shifted gets the same report" (
   var moved = copy inputs.model
   for edit atom in moved.atoms { atom.position = move_point(atom.position, turns, shift) }
 
-  expect check(moved, inputs.tables, inputs.peers, inputs.criteria)
-    == check(inputs.model, inputs.tables, inputs.peers, inputs.criteria)
+  expect check(moved, inputs.tables, inputs.peers, inputs.criteria, inputs.explanations)
+    == check(inputs.model, inputs.tables, inputs.peers, inputs.criteria, inputs.explanations)
 }
 
 test "the order of rows, and of a row's ideals, never changes a report" (seed: u64, order: u64) {
@@ -124,8 +167,8 @@ test "the order of rows, and of a row's ideals, never changes a report" (seed: u
   rng.shuffle(edit reordered.angles)
   for edit row in reordered.angles { row = shuffled(edit rng, row) }
 
-  expect check(inputs.model, reordered, inputs.peers, inputs.criteria)
-    == check(inputs.model, inputs.tables, inputs.peers, inputs.criteria)
+  expect check(inputs.model, reordered, inputs.peers, inputs.criteria, inputs.explanations)
+    == check(inputs.model, inputs.tables, inputs.peers, inputs.criteria, inputs.explanations)
 }
 
 test "any values that the types allow get a report" (

@@ -44,7 +44,8 @@ pub fn objections(
   raised
 }
 
-pub table decide(has_objections: Bool, has_findings: Bool) -> Verdict {
+// An explanation never lifts an objection, so a severe finding calls for a revision regardless.
+pub table decide(has_objections: Bool, has_unanswered_spot: Bool) -> Verdict {
   true  | _     => :revise
   false | true  => :release_with_explanations
   false | false => :release
