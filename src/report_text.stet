@@ -26,6 +26,10 @@ pub fn render(report: Report, model: Model, criteria: Criteria, gaps: [Gap] = []
     )
   }
 
+  for explanation in report.unused_explanations {
+    text.add("Unused explanation: {printable(explanation.residue)}.\n")
+  }
+
   for index, spot in report.spots {
     text.add("\nSpot {index + 1}: {spot_lines(spot, model, criteria)}")
   }
@@ -33,8 +37,8 @@ pub fn render(report: Report, model: Model, criteria: Criteria, gaps: [Gap] = []
   text
 }
 
-// A name comes from the depositor, who mustn't be able to add lines to the report.
-fn printable(name: Str) -> Text { printf.replace_control_chars(name) }
+// Names and explanations come from the depositor, who mustn't be able to add lines to the report.
+fn printable(text: Str) -> Text { printf.replace_control_chars(text) }
 
 table verdict_words(verdict: Verdict) -> Str {
   :release                   => "release"
@@ -87,6 +91,10 @@ fn spot_lines(spot: Spot, model: Model, criteria: Criteria) -> Text {
     severity = if found.is_severe(criteria.limits) { "severe " } else { "" }
     atoms = printable(found.atoms.map(index => model.atoms[index].label()).join(" "))
     text.add("  {severity}{found.kind.name} {atoms}: {measurement(found)}\n")
+  }
+
+  for explanation in spot.explanations {
+    text.add("  explained {printable(explanation.residue)}: {printable(explanation.text)}\n")
   }
 
   text

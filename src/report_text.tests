@@ -1,10 +1,13 @@
-import ./fixtures { carbon, model_of, on_x_axis, peer, residue, simple_tables, usual_criteria }
+import ./explanation { Explanation }
+import ./fixtures {
+  carbon, explanation_of, model_of, on_x_axis, peer, residue, simple_tables, usual_criteria,
+}
 import ./model { Residue }
 import ./ranking { Peer }
 
-fn text_for(model: Model, peers: [Peer] = []) -> Text {
+fn text_for(model: Model, peers: [Peer] = [], explanations: [Explanation] = []) -> Text {
   render(
-    release_check.check(model, simple_tables(), peers, usual_criteria()),
+    release_check.check(model, simple_tables(), peers, usual_criteria(), explanations),
     model,
     usual_criteria(),
   )
@@ -110,4 +113,42 @@ test "gaps follow a namesake and come before the spots, and can't add lines" {
   expect lines[9] == "Gap in the chain: A/ALA3 to A/ALA7."
   expect lines[10].starts_with("Gap in the chain: ") and lines[10].ends_with("/ALA1.")
   expect lines[11] == "" and lines[12].starts_with("Spot 1: ")
+}
+
+test "unused explanations come before the spots, and the others after their findings" {
+  model = model_of([carbon(1), carbon(2, on_x_axis(3))])
+  explanations = [explanation_of("A/ALA2"), explanation_of("A/ALA9"), explanation_of("A/ALA1")]
+  expect text_for(model, [], explanations).ends_with("""
+    and it takes 3.
+    Unused explanation: A/ALA9.
+
+    Spot 1: A/ALA1, A/ALA2
+      clash A/ALA1/C A/ALA2/C: 3.000 Å apart, overlapping by 0.400 Å
+      explained A/ALA2: The density is clear.
+      explained A/ALA1: The density is clear.
+
+    """)
+}
+
+test "an explanation adds just one line, whether it's used or not" (given: Explanation) {
+  model = model_of([carbon(1), carbon(2)])
+  explanations = [
+    given,
+    Explanation { ..given, residue: "A/ALA1" },
+    Explanation { residue: "A/ALA1\n", text: "Unused." },
+    Explanation { residue: "A/ALA1", text: "Clear.\r\nSpot 2: none" },
+  ]
+  expect text_for(model, [], explanations).lines().size == text_for(model).lines().size + 4
+}
+
+test "a residue that's copied from the report answers its spot, whatever its names" (odd: Residue) {
+  var model = model_of([carbon(1), carbon(2)])
+  for edit atom in model.atoms { atom.residue = odd }
+
+  report = text_for(model)
+  heading =
+    report.lines().first_where(line => line.starts_with("Spot 1: ")) else panic("they clash")
+  label = heading.trim_prefix("Spot 1: ")
+  expect text_for(model, [], [explanation_of(label)])
+    == "{report}  explained {label}: The density is clear.\n"
 }
