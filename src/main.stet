@@ -4,6 +4,7 @@ import io
 import json { Json }
 import system
 import ./criteria { Criteria }
+import ./explanation { Explanation }
 import ./model { Model, Resolution }
 import ./pdb { Reading }
 import ./ranking { Peer }
@@ -22,6 +23,7 @@ data Options {
   criteria: cli.File,       // the institute's release criteria
   residues: cli.File?,      // residue templates, which mean that MODEL is a PDB file
   resolution: Resolution?,  // in ångströms, in place of the PDB file's own
+  explanations: cli.File?,  // the depositor's answers to the trouble spots
 } where resolution is none or residues is not none, "--resolution needs --residues"
 
 Options is cli.Cli { model as "MODEL" }
@@ -66,12 +68,17 @@ fn model_name(path: Str) -> Text {
   if stem.is_empty() { name } else { stem }
 }
 
+fn read_explanations(options: Options) -> List<Explanation> {
+  read_json<List<Explanation>>(options.explanations else return [])
+}
+
 fn run(options: Options) -> u8 {
   Reading { model, gaps } = read_model(options)
   tables = read_json<Tables>(options.tables)
   peers = read_json<List<Peer>>(options.peers)
   criteria = read_json<Criteria>(options.criteria)
-  report = release_check.check(model, tables, peers, criteria) catch e {
+  explanations = read_explanations(options)
+  report = release_check.check(model, tables, peers, criteria, explanations) catch e {
     fail BadInput { message: "{e}" }
   }
 
