@@ -2,6 +2,7 @@
 """Checks a model the size of a ribosome, made of copies of the damaged sample helix.
 
 Each copy is turned and shifted in its own way, and has to give the sample's three findings.
+Under milder criteria it's released once every spot is explained, and not while one is left.
 To try another size, pass the number of copies.
 """
 import json
@@ -36,12 +37,21 @@ def tiled(helix):
     return {**helix, "atoms": atoms, "bonds": bonds}
 
 
+def check(*arguments, criteria=SAMPLE / "criteria.json"):
+    options = [f"--{name}={SAMPLE / name}.json" for name in ("tables", "peers")]
+    command = [os.environ["PROGRAM"], "large.json", *options, f"--criteria={criteria}", *arguments]
+    return subprocess.run(command, capture_output=True, encoding="utf-8", timeout=120)
+
+
+def check_explained(labels):
+    explanations = [{"residue": label, "text": "The density is clear."} for label in labels]
+    Path("explanations.json").write_text(json.dumps(explanations))
+    return check("--explanations=explanations.json", criteria="mild.json")
+
+
 helix = json.loads((SAMPLE / "damaged.json").read_text())
 Path("large.json").write_text(json.dumps(tiled(helix)))
-options = [f"--{name}={SAMPLE / name}.json" for name in ("tables", "peers", "criteria")]
-run = subprocess.run(
-    [os.environ["PROGRAM"], "large.json", *options], capture_output=True, encoding="utf-8", timeout=120
-)
+run = check()
 assert run.returncode == 4, (run.returncode, run.stderr)
 
 rows = [line.split() for line in run.stdout.splitlines()]
@@ -53,3 +63,17 @@ assert run.stdout.count("\nSpot ") == 2 * COPIES
 for measurement in ("2.100 Å apart", "119.403°", "1.671 Å"):
     assert run.stdout.count(measurement) == COPIES, measurement
 assert run.stdout.rindex("severe clash") < run.stdout.index("  bond ")
+
+mild = json.loads((SAMPLE / "criteria.json").read_text())
+mild["limits"]["clashes"]["severe_at"] = 1.2
+Path("mild.json").write_text(json.dumps(mild))
+
+# Each residue of each chain is explained, but only ALA2 and ALA8 are in spots.
+labels = [f"A{copy}/ALA{number}" for copy in range(COPIES) for number in range(1, 11)]
+answered = check_explained(labels)
+assert answered.returncode == 0, (answered.returncode, answered.stderr)
+assert answered.stdout.count("\n  explained ") == 2 * COPIES
+assert answered.stdout.count("\nUnused explanation: ") == 8 * COPIES
+
+labels.remove(f"A{COPIES - 1}/ALA2")
+assert check_explained(labels).returncode == 3
