@@ -3,9 +3,16 @@
 // `are_chained`, so they'd share a mistake there.
 part of release_check
 
-// A gap that reaches a threshold has to have its effect. Thresholds count in units of `scale`.
-spec fn is_strict_enough(verdict: Verdict, gap: Int, scale: Int, limits: Limits) -> Bool {
-  (1000 * gap < limits.flag_at.units * scale or verdict != :release)
+// A gap that reaches a threshold has to have its effect, and no explanation excuses a severe one.
+// Thresholds count in units of `scale`.
+spec fn is_strict_enough(
+  verdict: Verdict,
+  explanations: [Explanation],
+  gap: Int,
+  scale: Int,
+  limits: Limits,
+) -> Bool {
+  (1000 * gap < limits.flag_at.units * scale or verdict != :release or explanations.size > 0)
     and (1000 * gap < limits.severe_at.units * scale or verdict == :revise)
 }
 
@@ -15,6 +22,7 @@ pub proof fn no_bad_bond_is_released(
   tables: Tables,
   peers: [Peer],
   criteria: Criteria,
+  explanations: [Explanation],
   i: Size,
   j: Size,
   row: LengthRow,
@@ -27,17 +35,17 @@ pub proof fn no_bad_bond_is_released(
   require tables.lengths.has(row),
     row.types == (a.atom_type, b.atom_type) or row.types == (b.atom_type, a.atom_type)
 
-  claim if check(model, tables, peers, criteria) returns report {
+  claim if check(model, tables, peers, criteria, explanations) returns report {
     gap = (geometry.distance(a.position, b.position).units - row.ideal.units).abs()
-    is_strict_enough(report.verdict, gap, row.sigma.units, criteria.limits.bonds)
+    is_strict_enough(report.verdict, explanations, gap, row.sigma.units, criteria.limits.bonds)
   }
 
-  if check(model, tables, peers, criteria) returns report {
+  if check(model, tables, peers, criteria, explanations) returns report {
     prove topology.ideal_length(model.identities(), tables, i, j)
       == Ideal { value: row.ideal, sigma: row.sigma }
     prove topology.is_bond(model.identities(), model.bonds, i, j)
     gap = (geometry.distance(a.position, b.position).units - row.ideal.units).abs()
-    findings_take_effect(report, criteria, :bond, [i, j], gap, row.sigma.units)
+    findings_take_effect(report, criteria, explanations, :bond, [i, j], gap, row.sigma.units)
   }
 }
 
@@ -48,6 +56,7 @@ pub proof fn no_bad_angle_is_released(
   tables: Tables,
   peers: [Peer],
   criteria: Criteria,
+  explanations: [Explanation],
   i: Size,
   vertex: Size,
   j: Size,
@@ -67,13 +76,13 @@ pub proof fn no_bad_angle_is_released(
   spec measured = distortions.angle_at(model.positions(), i, vertex, j)
   spec is_flagged = misses_every_ideal(measured, row, criteria.limits.angles.flag_at.units)
   spec is_severe = misses_every_ideal(measured, row, criteria.limits.angles.severe_at.units)
-  claim if check(model, tables, peers, criteria) returns report {
+  claim if check(model, tables, peers, criteria, explanations) returns report {
     count_at(report.findings(), :angle, [i, vertex, j]) == Int(is_flagged)
-      and (not is_flagged or report.verdict != :release)
+      and (not is_flagged or report.verdict != :release or explanations.size > 0)
       and (not is_severe or report.verdict == :revise)
   }
 
-  if check(model, tables, peers, criteria) returns report {
+  if check(model, tables, peers, criteria, explanations) returns report {
     prove is_angle(model.identities(), model.bonds, i, vertex, j)
     prove ideal_angles(model.identities(), tables, i, vertex, j) is some(ideals)
       and are_same_ideals(ideals, row.ideals())
@@ -129,6 +138,7 @@ pub proof fn no_bad_overlap_is_released(
   tables: Tables,
   peers: [Peer],
   criteria: Criteria,
+  explanations: [Explanation],
   i: Size,
   j: Size,
   rows: (AtomType, AtomType),
@@ -146,37 +156,45 @@ pub proof fn no_bad_overlap_is_released(
     + rows.1.radius.units
     - geometry.distance(a.position, b.position).units
     - criteria.contacts.hydrogen_bond_allowance.units
-  claim if check(model, tables, peers, criteria) returns report {
-    is_strict_enough(report.verdict, overlap, 1000, criteria.limits.clashes)
+  claim if check(model, tables, peers, criteria, explanations) returns report {
+    is_strict_enough(report.verdict, explanations, overlap, 1000, criteria.limits.clashes)
   }
 
-  if check(model, tables, peers, criteria) returns report {
+  if check(model, tables, peers, criteria, explanations) returns report {
     prove type_in(tables.atom_types, a.atom_type) == rows.0
       and type_in(tables.atom_types, b.atom_type) == rows.1
     prove if overlap >= criteria.limits.clashes.flag_at.units {
       rules.is_clash(model, tables, criteria, i, j)
     }
 
-    findings_take_effect(report, criteria, :clash, [i, j], overlap, 1000)
+    findings_take_effect(report, criteria, explanations, :clash, [i, j], overlap, 1000)
   }
 }
 
-// A model is released outright exactly when it has no fault, whatever its peers are.
+// With no explanations, a model is released exactly when it has no fault, whatever its peers are.
+// One that has no fault is released with any explanations too.
 pub proof fn only_sound_models_are_released(
   model: Model,
   tables: Tables,
   peers: [Peer],
   criteria: Criteria,
+  explanations: [Explanation],
 ) {
-  claim if check(model, tables, peers, criteria) returns report {
-    (report.verdict == :release) == every i: Size, v: Size, j: Size {
+  claim if check(model, tables, peers, criteria, explanations) returns report {
+    is_sound = every i: Size, v: Size, j: Size {
       not rules.is_distorted_bond(model, tables, criteria, i, j)
         and not rules.is_distorted_angle(model, tables, criteria, i, v, j)
         and not rules.is_clash(model, tables, criteria, i, j)
     }
+
+    if is_sound {
+      report.verdict == :release
+    } else {
+      report.verdict != :release or explanations.size > 0
+    }
   }
 
-  if check(model, tables, peers, criteria) returns report
+  if check(model, tables, peers, criteria, explanations) returns report
       and report.findings().first() is some(found) {
     prove count_at(report.findings(), found.kind, found.atoms) > 0
     prove match found.kind {
@@ -191,12 +209,14 @@ pub proof fn only_sound_models_are_released(
 proof fn findings_take_effect(
   report: Report,
   criteria: Criteria,
+  explanations: [Explanation],
   kind: Kind,
   atoms: [Size],
   gap: Int,
   scale: Int,
 ) {
   require is_fair(report, criteria), scale > 0
+  require answers.are_sorted_out(explanations, report.spots, report.unused_explanations)
   require if 1000 * gap >= criteria.limits.get(kind).flag_at.units * scale {
     count_at(report.findings(), kind, atoms) > 0
   }
@@ -205,5 +225,5 @@ proof fn findings_take_effect(
     if found.kind == kind and found.atoms == atoms { found.deviation.units >= 1000 * gap / scale }
   }
 
-  claim is_strict_enough(report.verdict, gap, scale, criteria.limits.get(kind))
+  claim is_strict_enough(report.verdict, explanations, gap, scale, criteria.limits.get(kind))
 }

@@ -32,11 +32,12 @@ pub proof fn moving_keeps_the_report(
   tables: Tables,
   peers: [Peer],
   criteria: Criteria,
+  explanations: [Explanation],
 ) {
   require differs_only_in_positions(model, moved)
   require keeps_distances(model.positions(), moved.positions())
-  claim if check(model, tables, peers, criteria) returns report
-      and check(moved, tables, peers, criteria) returns moved_report {
+  claim if check(model, tables, peers, criteria, explanations) returns report
+      and check(moved, tables, peers, criteria, explanations) returns moved_report {
     moved_report == report
   }
 
@@ -79,6 +80,7 @@ pub proof fn turning_keeps_the_report(
   tables: Tables,
   peers: [Peer],
   criteria: Criteria,
+  explanations: [Explanation],
 ) {
   require differs_only_in_positions(model, moved), is_molecular(model, tables), move.is_rigid()
   require every i, atom in model.atoms {
@@ -86,8 +88,8 @@ pub proof fn turning_keeps_the_report(
       and move.takes(atom.position, moved.atoms[i].position, slack: 1)
   }
 
-  claim if check(model, tables, peers, criteria) returns report
-      and check(moved, tables, peers, criteria) returns moved_report {
+  claim if check(model, tables, peers, criteria, explanations) returns report
+      and check(moved, tables, peers, criteria, explanations) returns moved_report {
     moved_report == report
   }
 

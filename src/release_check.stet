@@ -94,6 +94,11 @@ pub fn check(
 
   claim if succeeds { is_fair(result, criteria) }
 
+  // With no explanations, a model is released exactly when nothing was found.
+  claim if succeeds and explanations.is_empty() {
+    (result.verdict == :release) == result.findings().is_empty()
+  }
+
   // A model has to be revised exactly when there's a reason, and the report gives every true one.
   claim if succeeds { has_true_reasons(result, criteria) }
 
@@ -101,6 +106,15 @@ pub fn check(
 
   // Findings that involve the same residue are in the same spot.
   claim if succeeds { spots.are_apart(result.spots, model.identities()) }
+
+  // Each explanation is with the spot that lists its residue, or else is unused.
+  claim if succeeds {
+    answers.are_sorted_out(explanations, result.spots, result.unused_explanations)
+  }
+
+  claim if succeeds {
+    every spot in result.spots { spots.lists_its_residues(spot, model.identities()) }
+  }
 
   topology = topology_of(model, tables)
   findings = find_all(topology, model.positions(), criteria)
@@ -207,6 +221,14 @@ fn assess(
   claim if succeeds { has_true_reasons(result, criteria) }
   claim if succeeds { has_ordered_spots(result, criteria) }
   claim if succeeds { spots.are_apart(result.spots, topology.atoms) }
+  claim if succeeds {
+    answers.are_sorted_out(explanations, result.spots, result.unused_explanations)
+  }
+
+  claim if succeeds {
+    every spot in result.spots { spots.lists_its_residues(spot, topology.atoms) }
+  }
+
   claim if succeeds { has_true_scores(result) }
   claim if succeeds {
     result.checked.bonds == topology.bonds.size

@@ -39,17 +39,18 @@ pub proof fn reordering_keeps_the_findings(
   reordered: Tables,
   peers: [Peer],
   criteria: Criteria,
+  explanations: [Explanation],
   found: Finding,
 ) {
   require differ_only_in_order(tables, reordered)
-  claim if check(model, tables, peers, criteria) returns report
-      and check(model, reordered, peers, criteria) returns other_report
+  claim if check(model, tables, peers, criteria, explanations) returns report
+      and check(model, reordered, peers, criteria, explanations) returns other_report
       and report.findings().has(found) {
     other_report.findings().has(found)
   }
 
-  if check(model, tables, peers, criteria) returns report
-      and check(model, reordered, peers, criteria) returns other_report
+  if check(model, tables, peers, criteria, explanations) returns report
+      and check(model, reordered, peers, criteria, explanations) returns other_report
       and report.findings().has(found) {
     reordering_keeps_lookups(tables, reordered)
     (findings, others) = (report.findings(), other_report.findings())

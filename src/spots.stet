@@ -57,6 +57,19 @@ pub spec fn are_apart(spots: [Spot], atoms: [Identity]) -> Bool {
   }
 }
 
+// The spot lists the residues of its findings' atoms, and no others.
+pub spec fn lists_its_residues(spot: Spot, atoms: [Identity]) -> Bool {
+  every residue: Residue {
+    spot.residues.has(residue) == involve(spot.findings, residue, atoms)
+  }
+}
+
+pub spec fn involve(findings: [Finding], residue: Residue, atoms: [Identity]) -> Bool {
+  any found in findings, atom in found.atoms {
+    atom < atoms.size and atoms[atom].residue == residue
+  }
+}
+
 fn importance(findings: [Finding], limits: PerKind<Limits>) -> (Int, i128) {
   claim never panics
   claim result.0 == severe_count(findings, limits) and result.1 == total_weight(findings, limits)
@@ -82,6 +95,10 @@ pub fn find_spots(findings: [Finding], atoms: [Identity], limits: PerKind<Limits
   claim never panics
   claim is_permutation(findings_in(result), findings)
   claim every spot in result { not spot.findings.is_empty() }
+  claim every spot in result {
+    lists_its_residues(spot, atoms) and spot.explanations.is_empty()
+  }
+
   claim are_in_order(result, limits)
   claim are_apart(result, atoms)
 
@@ -200,15 +217,28 @@ fn link_residues(findings: [Finding], atoms: [Identity]) -> List<Size> {
 fn spot_of(findings: [Finding], atoms: [Identity], limits: PerKind<Limits>) -> Spot {
   proved require name_real_atoms(findings, atoms.size)
   claim never panics
+  claim lists_its_residues(result, atoms) and result.explanations.is_empty()
   claim result.findings.size == findings.size
   claim every found in result.findings { findings.has(found) }
   claim every found: Finding { result.findings.count_of(found) == findings.count_of(found) }
 
-  involved = findings.flat_map(found => found.atoms).sorted()
   Spot {
-    residues: Set.of(involved.map(atom => atoms[atom].residue)).keys(),
+    residues: residues_of(findings, atoms),
     findings: findings.sorted_by(found => highest_first([found], limits)),
   }
+}
+
+fn residues_of(findings: [Finding], atoms: [Identity]) -> List<Residue> {
+  proved require name_real_atoms(findings, atoms.size)
+  claim never panics
+  claim every residue: Residue { result.has(residue) == involve(findings, residue, atoms) }
+
+  involved = findings.flat_map(found => found.atoms).sorted()
+  prove every atom: Size {
+    involved.has(atom) == any found in findings { found.atoms.has(atom) }
+  }
+
+  Set.of(involved.map(atom => atoms[atom].residue)).keys()
 }
 
 proof fn counts_add_up(spots: [Spot], found: Finding) {
