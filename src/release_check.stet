@@ -1,5 +1,5 @@
 // The library's entry point: `check` judges a model against an institute's release criteria.
-part faults, harms, moving, reordering
+part explaining, faults, harms, moving, reordering
 
 import ./answers
 import ./bonding { Bonding }
