@@ -49,6 +49,10 @@ pub fn answer_spots(edit spots: [Spot], explanations: [Explanation]) -> List<Exp
       == explanations[..at].filter(given => not (old spots).any(spot => is_answer(given, spot)))
 
     if spots_listing.get(explanation.residue) is some(indexes) {
+      // The index has no empty sets, so this explanation is used.
+      prove is_indexed(spots_listing, explanation.residue, indexes.keys()[0])
+      prove (old spots).any(spot => is_answer(explanation, spot))
+
       spec before = spots
       for index in indexes {
         invariant are_same_spots(spots, old spots)
@@ -64,6 +68,9 @@ pub fn answer_spots(edit spots: [Spot], explanations: [Explanation]) -> List<Exp
         spots[index].explanations.push(explanation)
       }
     } else {
+      // No spot is indexed under its residue, so it answers none.
+      prove every i in 0..spots.size { not is_indexed(spots_listing, explanation.residue, i) }
+      prove not (old spots).any(spot => is_answer(explanation, spot))
       unused.push(explanation)
     }
   }

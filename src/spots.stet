@@ -234,10 +234,6 @@ fn residues_of(findings: [Finding], atoms: [Identity]) -> List<Residue> {
   claim every residue: Residue { result.has(residue) == involve(findings, residue, atoms) }
 
   involved = findings.flat_map(found => found.atoms).sorted()
-  prove every atom: Size {
-    involved.has(atom) == any found in findings { found.atoms.has(atom) }
-  }
-
   Set.of(involved.map(atom => atoms[atom].residue)).keys()
 }
 
