@@ -93,10 +93,37 @@ Besides what's refused in JSON, these get no verdict:
 - Even if unused: two templates of one name, two atoms of one name in a template, a bond from an
   atom to itself, or a bond, head or tail that names an atom which its template lacks.
 
+## Explanations
+
+`--explanations FILE` takes the depositor's answers to the spots, for either kind of model, as in
+sample/explanations.json:
+
+```json
+[{"residue": "A/ALA2", "text": "Strained by the ligand. The density is clear."}]
+```
+
+An explanation answers the spot that lists its residue, written exactly as the report prints it. One
+is enough for a whole spot, and a residue may have several. They follow the spot's findings, in the
+list's order, with control characters replaced:
+
+```text
+Spot 2: A/ALA2
+  angle A/ALA2/N A/ALA2/CA A/ALA2/CB: 119.403°, 6.002 σ from 110.400°
+  bond A/ALA2/CA A/ALA2/CB: 1.671 Å, 4.545 σ from 1.521 Å
+  explained A/ALA2: Strained by the ligand. The density is clear.
+```
+
+Once every spot is answered, **release with explanations** becomes **release**. Nothing else
+changes, so a model that has to be revised still does, as the damaged helix does for its severe
+clash. An explanation that answers no spot gets a line like `Unused explanation: A/ALA9.` before the
+spots. A blank residue or text is refused, and so is a missing or unknown field.
+
 ## The library
 
 `check`, in src/release_check.stet, takes the same four inputs as values and returns a `Report`.
-It reads no files. A finding names its atoms by their indexes in `model.atoms`.
+It reads no files. A finding names its atoms by their indexes in `model.atoms`. An optional fifth
+argument is a list of `Explanation`, from src/explanation.stet. Each spot has its own in
+`explanations`, and the rest are the report's `unused_explanations`.
 
 ```stet
 import ./criteria { Criteria }
@@ -139,8 +166,8 @@ printed = report_text.render(report, reading.model, criteria, reading.gaps)
   that score no better. A peer with the model's own name isn't compared. If it's within the window,
   the report says that it was left out, which in the library is `ranking.is_namesake_left_out`.
 - **The verdict** is revise if a finding is severe, a score is over `max_score` or a percentile is
-  under `min_percentile`. Otherwise it's release with explanations if there's any trouble spot, and
-  release if there's none.
+  under `min_percentile`. Otherwise it's release with explanations if any trouble spot is
+  unanswered, and release if none is.
 
 NOTES.md has the finer rules.
 
@@ -160,6 +187,8 @@ NOTES.md has the finer rules.
 - **Other bonds need an SSBOND or a LINK,** such as one that closes a cyclic peptide. CONECT is
   ignored, and the crystal's other copies of the model aren't checked at all.
 - **A PDB file that's cut short between atoms is a smaller model,** since missing atoms are no fault.
+- **Nothing judges what an explanation says.** Any text that isn't blank answers a whole spot,
+  however many findings it has, and even if it was written for an earlier version of the model.
 - **A mirror image gets the same report,** though its amino acids have the wrong hand.
 - **A whole chain of bonds in one conformation is enough** to keep two atoms from clashing. So where
   a disulfide is half broken, one cysteine's CB can't clash with the other's sulfur.
@@ -179,10 +208,10 @@ NOTES.md has the finer rules.
 
 ## What's proved, and what's only tested
 
-The claims are on `check`, and in src/harms.stet, src/moving.stet and src/reordering.stet. They
-compare the report with the model, tables, peers and criteria themselves, by the definitions that
-src/rules.stet gathers. Those about PDB files are on `read_model` and `Catalog.of`, and their
-definitions of bonds are in src/pdb_rules.stet.
+The claims are on `check`, and in src/harms.stet, src/explaining.stet, src/moving.stet and
+src/reordering.stet. They compare the report with the inputs themselves, by the definitions that
+src/rules.stet and src/answers.stet gather. Those about PDB files are on `read_model` and
+`Catalog.of`, and their definitions of bonds are in src/pdb_rules.stet.
 
 These are proved, for all inputs:
 
@@ -200,11 +229,16 @@ These are proved, for all inputs:
 - **Scores and ranks.** The counts, scores, places and percentiles are as described above. There's
   no ranking when fewer models are comparable than the minimum, or none is, and otherwise there is
   one. The library's report says that a namesake was left out exactly when one is within the window.
-- **The verdict.** A model is released outright exactly when it has no distorted bond, distorted
-  angle or clash. It has to be revised exactly when a finding is severe, a score is over its limit
-  or a percentile is under its minimum. The report gives each such reason, and no other.
+- **The verdict.** A model has to be revised exactly when a finding is severe, a score is over its
+  limit or a percentile is under its minimum, whatever is explained. The report gives each such
+  reason, and no other. Any other model is released exactly when each of its spots is answered. With
+  no explanations, that's exactly when it has no distorted bond, distorted angle or clash.
+- **Explanations** never hide a finding, or change a count, a score, a rank, a reason or the order
+  of the spots. Each spot has exactly those that give the label of one of its residues, and the rest
+  are unused, all in the list's order. How a residue's label is written is only tested.
 - **Spots.** Each finding is in exactly one spot, and findings that share a residue are in the same
-  one. No spot is empty, or more important than one before it.
+  one. No spot is empty, or more important than one before it. A spot lists the residues of its
+  findings' atoms, and no others.
 - **Moving.** No change of coordinates, within their range, changes whether a model is refused. Any
   shift keeps the whole report, and so does any turn that needs no rounding, such as a quarter turn.
   So does any other turn, if the model has three decimal places, the turned coordinates are right to
@@ -231,8 +265,10 @@ The proofs stop here:
 
 These are only tested:
 
-- That findings which nothing links are in different spots, the residues that a spot lists, the
-  order of tied spots, and the order of a spot's findings and of the reasons.
+- That findings which nothing links are in different spots, so that one explanation doesn't answer
+  them both.
+- That a spot lists each residue once, the order of tied spots, and the order of a spot's residues,
+  of its findings and of the reasons.
 - That the order of the tables changes nothing else in a report, such as the order of its spots.
 - Which error a refusal gives.
 - Reading a PDB file's columns, TERs, links and resolution, that other lines give no atom, its atoms'
@@ -241,12 +277,14 @@ These are only tested:
   same `check`.
 - The command: reading the files and their coordinates, printing the report, and the exit codes.
 
-The ranges of the inputs, the names of alternates, that a model has an atom, and that no row gives
-an ideal twice, are checked at run time as they're read. They're rules of the types, so a caller of
-the library can't build a value that breaks one, and panics if it tries.
+The ranges of the inputs, the names of alternates, that a model has an atom, that no row gives an
+ideal twice, and that no explanation is blank, are checked at run time as they're read. They're
+rules of the types, so a caller of the library can't build a value that breaks one, and panics if it
+tries.
 
 Whole reports are compared, field by field, with a slow, plain version on random models. Those
-include water, insertion codes, tied spots, tied ideals, and alternates that break a chain of bonds.
-So are the atoms, bonds and gaps of random PDB files. Scripts run a model of 255,000 atoms, in JSON
-and as a PDB file, and rows of 180,001 ideals. The results haven't been compared with another
-validation program's, and no file from the Protein Data Bank has been tried.
+include water, insertion codes, tied spots, tied ideals, alternates that break a chain of bonds, and
+explanations. So are the atoms, bonds and gaps of random PDB files. Scripts run a model of 255,000
+atoms, in JSON, as a PDB file and with 50,000 explanations, and rows of 180,001 ideals. The results
+haven't been compared with another validation program's, and no file from the Protein Data Bank has
+been tried.
