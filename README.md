@@ -237,24 +237,30 @@ These are proved, for all inputs:
   of the spots. Each spot has exactly those that give the label of one of its residues, and the rest
   are unused, all in the list's order. How a residue's label is written is only tested.
 - **Spots.** Each finding is in exactly one spot, and findings that share a residue are in the same
-  one. No spot is empty, or more important than one before it. A spot lists the residues of its
-  findings' atoms, and no others.
+  one. A spot is never empty, and lists the residues of its findings' atoms and no others. The most
+  important spots come first. For that, each finding's weight is rounded down to three places, so
+  two spots of nearly equal weight can be in either order.
 - **Moving.** No change of coordinates, within their range, changes whether a model is refused. Any
   shift keeps the whole report, and so does any turn that needs no rounding, such as a quarter turn.
   So does any other turn, if the model has three decimal places, the turned coordinates are right to
   within 1 in the ninth, and no bond or radius is over 30 Å. The proof takes a turn's matrix to be
   of fractions, which can come as close as you like to any turn.
-- **A PDB file's atoms.** Unless the file is refused, each ATOM or HETATM line is exactly one atom.
+- **A PDB file's atoms.** Unless the file is refused, each line that starts with ATOM or HETATM is
+  exactly one atom. This holds only if the word is the very first thing on its line.
 - **A PDB file's bonds.** Given the atoms, TERs and links that were read from it, two atoms are
-  bonded exactly when a rule above says so, and the gaps are exactly those described. Two chains
-  are bonded only if there's an SSBOND or a LINK. `check` never refuses the model for a serial
-  number or for a bond that doesn't join two atoms.
-- **Templates** are taken as faulty in exactly the cases above.
+  bonded exactly when a rule under "PDB files" says so, and the gaps are exactly those described
+  there. Chains of different names are bonded only by an SSBOND or a LINK. `check` never refuses the
+  model for a serial number or for a bond that doesn't join two atoms.
+- **Templates** are refused for exactly the faults that are listed under "PDB files".
 
 The proofs stop here:
 
 - They take a JSON model's bonds on trust, and don't cover a turn that's rounded to fewer places, as
   the limits above say.
+- Nothing proves that every atom and TER of a PDB file is noticed, and some are skipped with no
+  warning. An atom can be lost if anything comes before it on its line, such as a byte order mark
+  where two files were joined. A TER is missed if its serial number starts before column 7.
+  Either can change a verdict, as the examples in REVIEWS.md show.
 - Moving is proved of a model with its bonds given. That a move keeps a PDB file's bonds, where its
   numbering jumps, is only tested.
 - An angle is worked out from its triangle's three sides in floats, by `Triangle.checked_angle`.
@@ -271,8 +277,10 @@ These are only tested:
   of its findings and of the reasons.
 - That the order of the tables changes nothing else in a report, such as the order of its spots.
 - Which error a refusal gives.
-- Reading a PDB file's columns, TERs, links and resolution, that other lines give no atom, its atoms'
-  types, the order of its gaps, and which files are refused or could crash the reader.
+- Splitting a PDB file into lines, and reading their columns, TERs, links and resolution.
+- That a PDB file's other lines give no atom, that its atoms get the right types, and that its gaps
+  are in order.
+- Which PDB files are refused, and that none crashes the reader.
 - That a PDB file's report is that of the same model in JSON, but for its gaps. Both go through the
   same `check`.
 - The command: reading the files and their coordinates, printing the report, and the exit codes.
