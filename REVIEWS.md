@@ -95,3 +95,72 @@ A model is held back:
 - **`"insertion": " "`, as other formats write none, puts a space at the end of a residue's label.**
   The report seems to say `Spot 1: A/ALA2`, and an explanation for `A/ALA2` is unused.
 - **If `--explanations` is given twice,** the first file is dropped with no warning.
+
+## 2027-01-09, of f58b957
+
+The code is the same as in the review above, so its bugs and gaps still stand. I looked elsewhere.
+
+### What I tried
+
+- 5,000 random PDB files with alternates, two residues at one position, insertion codes, SSBOND and
+  LINK, each with its own templates, tables with `also`, peers and criteria. The findings, spots,
+  gaps, scores, ranks and exit codes agreed with a separate checker.
+- 18 edge values for each number in the sample's tables, peers and criteria.
+- Misplaced symmetry codes, fields that overflow their columns, mmCIF, UTF-16, line separators in a
+  name, mistakes on the command line, and 5,000 kinds of unknown atom, which one error named.
+- One spot of 200,000 findings among 200,000 small ones (2.6 seconds), a million peers (0.6), and
+  pipes in and out that stall for over two minutes. README.md's library examples compile and run.
+
+Nothing panicked, and I found one small bug.
+
+### Bugs
+
+**1. A z of -1000 or less loses its last digit, so moving a model changes its verdict.** A script
+that writes `%8.3f` gives such a z nine columns, which a very large virus could need. With `judge`
+as above:
+
+    cat > tmp/far.pdb <<'END'
+    ATOM      1  C   ALA A   1       0.000   0.000-999.000  1.00 20.00           C
+    ATOM      2  O   ALA A   1       0.000   0.000-1000.319  1.00 20.00           O
+    END
+    judge tmp/far.pdb --residues sample/residues.json --resolution 1.8
+
+- Right: `revise`, for a bond of 1.319 Å, as with z at -998.000 and -999.319, or else a refusal.
+  SPEC.md says that moving never changes a verdict, and this shift needs no rounding. The line
+  overflows the format's columns, but README.md says that a bad number is refused.
+- Seen: `release` and exit code 0, with no finding and no warning.
+- The error is under 0.01 Å, so it changes a verdict only near a threshold. sample/damaged.pdb, moved
+  by -1200 Å in z, has its angle at 6.150 σ in place of 6.002 σ.
+- The same move in x or y is refused, but the error says that a coordinate "isn't a number from
+  -100000 to 100000", though it is one.
+
+### For the owner to decide
+
+I saw each of these. They follow from the rules, but README.md's limits don't warn of them.
+
+A faulty model is released:
+
+- **Two letters hide a severe clash.** In sample/damaged.pdb, give A/ALA8/CB the alternate A and the
+  water the alternate B. With the sample's explanations it exits with 0, though each atom has an
+  occupancy of 1.00 and no other conformation.
+- **Waters dilute the score for clashes.** The damaged helix, with three mild clashes between waters
+  in place of its severe one and every spot explained, has to be revised for its score and rank.
+  With 60 more waters 100 Å away, it's released.
+- **A model of only CA atoms** is released in first place, even with them 50 Å apart, since it has no
+  bond or angle to check.
+- **A LINK is skipped with no warning if its symmetry codes are out of their columns,** as when
+  ` 1555 1555 2.10` follows the residue with single spaces. So is one that's written LINKR, or
+  follows a byte order mark or a lone CR. A magnesium's bond of 5 Å to a water is then released. With
+  the first two, I also saw a sound bond of 2.1 Å become a clash.
+
+A model is held back:
+
+- **A half-broken disulfide gets a severe bond** if it's given by SSBOND, which bonds the sulfur's
+  open alternate too. No explanation can release it. With a LINK that names the closed alternate in
+  place of the SSBOND, it's released.
+- **A chain's name of two letters, in columns 21 and 22, loses its first.** Two copies of the helix
+  as AA and BA are refused for a repeated atom. If they're numbered apart, BA's spot is reported as
+  `A/ALA22`.
+- **One mistyped radius makes the whole check slow,** with no hint of why. 100,000 waters and one
+  distant atom took 0.4 seconds if its radius was 3, 20 seconds if it was 17, and 92 if it was 170,
+  as in picometers.
