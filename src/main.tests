@@ -375,6 +375,45 @@ test "unknown residues, and a file that's cut short, get no verdict" with scenar
   })
 }
 
+const joined_options = "{pdb_options} --explanations explanations.json"
+
+test "a water that's appended with a byte order mark is still judged" with scenarios {
+  stdout = """
+    damaged: revise
+    - there's a severe finding among the clashes
+
+             checked  found  score  place  percentile
+    bonds         49      1  20.41      5          20
+    angles        67      1  14.93      4          40
+    clashes       51      1  19.61      4          40
+    Ranked against 5 earlier models within 0.250 Å of 1.800 Å resolution.
+
+    Spot 1: A/ALA8, W/HOH1
+      severe clash A/ALA8/CB W/HOH1/O: 2.100 Å apart, overlapping by 1.000 Å
+      explained W/HOH1: Half occupied.
+
+    Spot 2: A/ALA2
+      angle A/ALA2/N A/ALA2/CA A/ALA2/CB: 119.403°, 6.002 σ from 110.400°
+      bond A/ALA2/CA A/ALA2/CB: 1.671 Å, 4.545 σ from 1.521 Å
+      explained A/ALA2: Strained by the ligand. The density is clear.
+
+    """
+  with_pdb_cases(() => {
+    change_file("damaged.pdb", "HETATM", "\u{feff}HETATM")
+    expect run_command("damaged.pdb {joined_options}") == CommandResult { exit_code: 4, stdout }
+  })
+}
+
+test "a water that's indented, or joined to the line before, gets no verdict" with scenarios {
+  (joint, line_number) = each(("\n ", 56), ("", 55))
+  message = "line {line_number}: an atom's ATOM or HETATM isn't the first word of its line"
+  with_pdb_cases(() => {
+    change_file("damaged.pdb", "\nHETATM", "{joint}HETATM")
+    expect run_command("damaged.pdb {joined_options}")
+      == CommandResult { exit_code: 2, stderr: "release-check: damaged.pdb: {message}\n" }
+  })
+}
+
 const explained_options = "{options} --explanations explanations.json"
 
 const ligand = Explanation {
