@@ -66,6 +66,17 @@ pub spec fn are_the_atoms_of(atoms: [AtomRecord], lines: [List<u8>]) -> Bool {
 pub fn Records.of(contents: [u8]) -> Records {
   claim if succeeds { are_the_atoms_of(result.atoms, lines_of(contents)) }
 
+  // Outside a remark, whatever looks like an atom is the one atom of its line.
+  claim if succeeds {
+    every line in lines_of(contents) {
+      every from in 0..line.size {
+        if looks_like_atom(line[from..]) and not line.starts_with("REMARK") {
+          from == 0 and is_atom(line)
+        }
+      }
+    }
+  }
+
   var records = Records {}, ter_count = 0, has_model = false
   for at, line in lines_of(contents) {
     line_number = at + 1
@@ -108,6 +119,15 @@ pub fn is_atom(line: [u8]) -> Bool {
 
   if line.starts_with("ATOM") { return not (line.size > 4 and line[4].is_letter()) }
   line.starts_with("HETATM") or columns(line, 1, 6) == "ATOM"
+}
+
+// Whether this is ATOM or HETATM with three numbers where, counting from that word, an atom has its
+// coordinates. Prose that has the word doesn't pass.
+fn looks_like_atom(text: [u8]) -> Bool {
+  (text.starts_with("ATOM") or text.starts_with("HETATM"))
+    and decimal_in<FineLength>(columns(text, 31, 38)) is not none
+    and decimal_in<FineLength>(columns(text, 39, 46)) is not none
+    and decimal_in<FineLength>(columns(text, 47, 54)) is not none
 }
 
 // A file whose lines end in CR alone is one long line, and could be judged by its first atom.

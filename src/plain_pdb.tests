@@ -3,7 +3,7 @@
 import random { Rng }
 import ./geometry { FineLength, Point }
 import ./model { Atom, Model, Residue }
-import ./pdb
+import ./pdb { Reading }
 import ./pdb_bonds { Gap }
 import ./pdb_records { LineError }
 import ./templates { Template, TemplateAtom }
@@ -248,14 +248,46 @@ test "turning and shifting a file keeps its bonds and gaps" (seed: u64, thousand
 
 // None if the file is refused.
 fn connections_of(entries: [Entry]) -> (List<(Int, Int)>, List<Gap>)? {
-  reading = pdb.read_model(
-    entries.map(line_of).join("\n"),
-    "model",
-    all_templates(),
-    2,
-  ) catch LineError(_) {
-    return none
-  }
-
+  reading = try reading_of(entries.map(line_of).join("\n"))
   (reading.model.bonds, reading.gaps)
+}
+
+// The entries' file, with other text for one line.
+fn file_with(entries: [Entry], at: Size, line: Str) -> Text {
+  var lines = entries.map(line_of)
+  lines[at] = line
+  lines.join("\n")
+}
+
+fn read_text(contents: Str) -> Reading { pdb.read_model(contents, "model", all_templates(), 2) }
+
+// None if the file is refused.
+fn reading_of(contents: Str) -> Reading? {
+  read_text(contents) catch LineError(_) { return none }
+}
+
+test "byte order marks at the starts of lines change nothing" (seed: u64, marks: u64) {
+  var rng = random.new(marks)
+  lines = random_entries(seed).map(line_of)
+  marked = lines.map(line => pick(edit rng, ["", "\u{feff}"]) + line)
+  expect reading_of(marked.join("\n")) == reading_of(lines.join("\n"))
+}
+
+test "a file is refused if anything but a remark comes before an atom in its line" (
+  seed: u64,
+  junk: Text,
+) {
+  var rng = random.new(seed)
+  entries = random_entries(seed)
+  (atoms, other) = (atoms_of(entries), line_of(entries[rng.below(entries.size)]))
+  atom = atoms[rng.below(atoms.size)]
+  start = each(" ", "\t", "\r", "\u{feff}\u{feff}", " REMARK", "TER", "END", other)
+  line = start
+    + each("", junk.replace("\n", ""))
+    + line_of(:atom(atom)).replace("HETATM", each("HETATM", "ATOM  ", "ATOM10"))
+
+  expect read_text(file_with(entries, atom.serial - 1, line)) fails LineError {
+    line_number: atom.serial,
+    ..,
+  }
 }
