@@ -21,7 +21,7 @@
 6. Every finding is in exactly one trouble spot, and the most important spot comes first.
 7. An angle is a finding exactly when it's at least `flag_at` sigmas from every one of its ideals.
 8. The order of the tables' rows, and of a row's ideals, never changes a report.
-9. Every ATOM and HETATM line of a PDB file is judged as exactly one atom, or the file is refused.
+9. Outside a remark, every atom in a PDB file is judged exactly once, or the file is refused.
 10. Two atoms of a PDB file are bonded exactly when a template, the chain, an SSBOND or a LINK says
     so, by the rules in README.md.
 11. But for its gaps, a PDB file's report is that of the same model in JSON.
@@ -84,11 +84,14 @@
   its insertion code has a digit.
 - A field that the format doesn't have is refused, and no criterion has a default.
 - No model is refused for the time or memory that it takes.
-- A PDB file's columns count bytes, and a byte order mark is dropped. A line that's ignored may be in
-  any encoding, but an atom whose names aren't UTF-8 is refused, as it is in JSON.
+- A PDB file's columns count bytes, after one byte order mark is dropped from the start of each line.
+  A line that's ignored may be in any encoding, but an atom whose names aren't UTF-8 is refused, as
+  it is in JSON.
 - A line that starts with ATOM is an atom even if its serial number has spilled into columns 5 and
   6. Atoms after END or ENDMDL count too. A CR alone doesn't end a line, so a file that has an atom
-  straight after one is refused.
+  straight after one is refused, even in a remark.
+- A line that starts with ATOM and a letter is ignored, unless it has three numbers in the
+  coordinates' columns. Then it's refused, by rule 9.
 - A number in a PDB file is a plain decimal. One that's blank, has an exponent or is out of range is
   bad, and so is a residue number that isn't whole.
 - The file's resolution is the first word after `REMARK   2 RESOLUTION.`, on the first such line

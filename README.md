@@ -67,7 +67,7 @@ need fuller tables.
 Columns are those of PDB format 3.3. Each ATOM or HETATM line is an atom, typed by its residue's
 template. The model's name is the file's, without folders or its last extension. Its resolution is
 `--resolution`, or else that in `REMARK   2 RESOLUTION.` Serial numbers, occupancies and lines that
-aren't named here are ignored.
+aren't named here are ignored. A byte order mark is dropped from the start of any line.
 
 A bond between two names joins every two such atoms that can be there together, and a bond that's
 given in two ways is one bond.
@@ -89,6 +89,9 @@ Besides what's refused in JSON, these get no verdict:
 - An atom's line that ends before column 54 or has a bad number or alternate, an atom that can be
   there with an earlier one of its residue and name, an SSBOND or LINK that isn't skipped and joins
   no two atoms, or a second MODEL line. The error gives the line.
+- A line with an atom past its first column, as when it's indented or the line before lacks its line
+  break. That means ATOM or HETATM with three numbers where, counting columns from that word, the
+  coordinates belong. The error gives the line. One that starts with REMARK may quote an atom.
 - No resolution, or `--resolution` without `--residues`.
 - Even if unused: two templates of one name, two atoms of one name in a template, a bond from an
   atom to itself, or a bond, head or tail that names an atom which its template lacks.

@@ -34,6 +34,7 @@ pub table Problem | message: Str {
   bad_alternate   | "an alternate must be a letter, a digit or blank"
   not_utf8        | "a name isn't UTF-8"
   hidden_atom     | "an atom follows a CR, but lines must end in LF or CRLF"
+  stray_atom      | "an atom's ATOM or HETATM isn't the first word of its line"
   second_model    | "there's a second MODEL, and only one can be judged"
   repeated_atom   | "an earlier atom has this residue and name, and can be there with it"
   empty_link      | "this bond joins no two atoms of the model"
@@ -45,9 +46,9 @@ pub LineError is Shown {
   fn text(self) -> Text { "line {@line_number}: {@problem.message}" }
 }
 
-// A byte order mark would hide the first line's name.
+// A byte order mark would hide a line's name. Files that were joined can have one on any line.
 pub fn lines_of(contents: [u8]) -> List<[u8]> {
-  (contents.strip_prefix("\u{feff}") else contents).lines()
+  contents.lines().map(line => line.strip_prefix("\u{feff}") else line)
 }
 
 // Each atom's line is one atom, in the file's order, and there are no others.
@@ -63,24 +64,24 @@ pub spec fn are_the_atoms_of(atoms: [AtomRecord], lines: [List<u8>]) -> Bool {
     }
 }
 
+// Outside a remark, whatever looks like an atom is the one atom of its line.
+spec fn loses_no_atom(line: [u8]) -> Bool {
+  line.starts_with("REMARK") or every from in 0..line.size {
+    if looks_like_atom(line[from..]) { from == 0 and is_atom(line) }
+  }
+}
+
 pub fn Records.of(contents: [u8]) -> Records {
   claim if succeeds { are_the_atoms_of(result.atoms, lines_of(contents)) }
-
-  // Outside a remark, whatever looks like an atom is the one atom of its line.
   claim if succeeds {
-    every line in lines_of(contents) {
-      every from in 0..line.size {
-        if looks_like_atom(line[from..]) and not line.starts_with("REMARK") {
-          from == 0 and is_atom(line)
-        }
-      }
-    }
+    every line in lines_of(contents) { loses_no_atom(line) }
   }
 
   var records = Records {}, ter_count = 0, has_model = false
   for at, line in lines_of(contents) {
     line_number = at + 1
     if hides_an_atom(line) { fail LineError { line_number, problem: :hidden_atom } }
+    if has_stray_atom(line) { fail LineError { line_number, problem: :stray_atom } }
 
     name = columns(line, 1, 6)
     if is_atom(line) {
@@ -128,6 +129,19 @@ fn looks_like_atom(text: [u8]) -> Bool {
     and decimal_in<FineLength>(columns(text, 31, 38)) is not none
     and decimal_in<FineLength>(columns(text, 39, 46)) is not none
     and decimal_in<FineLength>(columns(text, 47, 54)) is not none
+}
+
+// Whether the line has an atom that wouldn't be read. A remark may quote one.
+fn has_stray_atom(line: [u8]) -> Bool {
+  claim result == not loses_no_atom(line)
+
+  if line.starts_with("REMARK") { return false }
+  first_unread = if is_atom(line) { 1 } else { 0 }
+  for from in first_unread..line.size {
+    if looks_like_atom(line[from..]) { return true }
+  }
+
+  false
 }
 
 // A file whose lines end in CR alone is one long line, and could be judged by its first atom.

@@ -86,6 +86,27 @@ test "a file whose lines end in CR isn't judged by its first atom" {
   }
 }
 
+test "an atom that wouldn't be read is refused, even in another's line or out of range" {
+  line = each(
+    "  {serine}",
+    "{serine}{serine}",
+    "{serine[..54]}{serine[..54]}",
+    "END{overwritten(serine, 31, "99999999")}",
+    overwritten(serine, 1, "ATOMA000007"),
+  )
+  expect Records.of("HEADER\n{line}") fails LineError { line_number: 2, problem: :stray_atom }
+}
+
+test "a remark may quote an atom, and any line may have the word without three numbers" {
+  line = each(
+    "REMARK 999 {serine}",
+    "\u{feff}REMARK{serine}",
+    "TITLE     EVERY ATOM AND HETATM OF THREE SHORT PEPTIDES, WHICH SHARE ONE CHAIN",
+    "TITLE {overwritten(serine, each(31, 39, 47), "    none")}",
+  )
+  expect Records.of("{line}\n{serine}").atoms == [serine_at(2)]
+}
+
 test "a second MODEL is refused, even if it's empty" {
   expect Records.of("MODEL        1\n{serine}\nENDMDL\nMODEL") fails LineError {
     line_number: 4,
