@@ -346,6 +346,15 @@ test "alternates of different residues are each bonded into the chain" with scen
   })
 }
 
+// Checks a case of test/pdb/ with no peers, and the tables for disulfides and metal sites.
+fn expect_linked(name: Str, expected: CommandResult) {
+  with_pdb_cases(() => {
+    write_file("peers.json", "[]")
+    write_file("tables.json", read_file("link_tables.json") else panic("it's a case"))
+    expect run_command("{name} {pdb_options}") == expected
+  })
+}
+
 test "a disulfide and a metal site are bonded by SSBOND and LINK" with scenarios {
   stdout = """
     links: release
@@ -357,11 +366,32 @@ test "a disulfide and a metal site are bonded by SSBOND and LINK" with scenarios
     Not ranked: 0 earlier models within 0.250 Å of 2.000 Å resolution, and it takes 5.
 
     """
-  with_pdb_cases(() => {
-    write_file("peers.json", "[]")
-    write_file("tables.json", read_file("link_tables.json") else panic("it's a case"))
-    expect run_command("links.pdb {pdb_options}") == CommandResult { exit_code: 0, stdout }
-  })
+  expect_linked("links.pdb", CommandResult { exit_code: 0, stdout })
+}
+
+test "LINKR is a link, unless it marks a gap" with scenarios {
+  stdout = """
+    linkr: revise
+    - there's a severe finding among the bonds
+    - the score for bonds is over 30.00
+
+             checked  found   score
+    bonds          2      1  500.00
+    angles         1      0    0.00
+    clashes        4      0    0.00
+    Not ranked: 0 earlier models within 0.250 Å of 2.000 Å resolution, and it takes 5.
+
+    Spot 1: A/MG101, A/HOH201
+      severe bond A/MG101/MG A/HOH201/O: 5.000 Å, 58.000 σ from 2.100 Å
+
+    """
+  expect_linked("linkr.pdb", CommandResult { exit_code: 4, stdout })
+}
+
+test "a link whose symmetry codes are out of their columns gets no verdict" with scenarios {
+  message = "line 2: a symmetry code, in columns 60-65 or 67-72, isn't blank or four to six digits"
+  stderr = "release-check: codes.pdb: {message}\n"
+  expect_linked("codes.pdb", CommandResult { exit_code: 2, stderr })
 }
 
 test "unknown residues, and a file that's cut short, get no verdict" with scenarios {
