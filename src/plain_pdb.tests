@@ -291,3 +291,47 @@ test "a file is refused if anything but a remark comes before an atom in its lin
     ..,
   }
 }
+
+test "LINKR reads as LINK, and one with no atom names as nothing" (seed: u64) {
+  lines = random_entries(seed).map(line_of)
+  marker = "LINKR            CYS A   3                     CYS A   9" + each("", "    gap")
+  refined = lines.map(line => line.replace("LINK ", "LINKR")) + [marker]
+  expect reading_of(refined.join("\n")) == reading_of(lines.join("\n"))
+}
+
+// What may follow a link's column 57: two codes or other words, each after up to four spaces.
+fn random_ending(edit rng: Rng) -> Text {
+  words = ["", "1555", "1555", "1555", "2555", "12565", "101555", "555", "2.10", "1_555", "-555"]
+  List.filled_by(2, _ => " ".repeat(rng.below(5)) + pick(edit rng, words)).join("")
+    + pick(edit rng, ["", " 2.10", "  2.10", "MG-O"])
+}
+
+// The copy of the model that a symmetry code names, if it's well formed.
+fn copy_named(field: Str) -> Text? {
+  code = field.trim()
+  if code == "" { return "1555" }
+  if code.parse_digits(10) is not none and [4, 5, 6].has(code.size) { code } else { none }
+}
+
+test "a link is bonded or refused, unless its codes name two copies of the model" (seed: u64) {
+  var rng = random.new(seed)
+  sulfurs = [("A", 1), ("B", 2)].map(((chain, serial)) => Atom {
+    ..random_atom(edit rng, serial),
+    residue: Residue { chain, number: 1, name: "CYS" },
+    name: "SG",
+    alternate: "",
+  })
+
+  link = line_of(:link(sulfurs[0], sulfurs[1]))
+  ssbond = line_of(:ssbond(sulfurs[0].residue, sulfurs[1].residue))
+  start = each(link, link.replace("LINK ", "LINKR"), ssbond).pad_end(57)
+  for _ in 0..100 {
+    line = (start + random_ending(edit rng)).pad_end(72)
+    contents = (sulfurs.map(atom => line_of(:atom(atom))) + [line]).join("\n")
+    if copy_named(line[59..65]) is some(first) and copy_named(line[66..72]) is some(second) {
+      expect read_text(contents).model.bonds.has((1, 2)) == (first == second)
+    } else {
+      expect read_text(contents) fails LineError { line_number: 3, .. }
+    }
+  }
+}
