@@ -27,6 +27,7 @@
 11. But for its gaps, a PDB file's report is that of the same model in JSON.
 12. Explanations never hide a finding, or change a count, a score, a rank or the order of the spots.
 13. A model with an unanswered spot never gets the verdict `release`.
+14. An SSBOND or a link that isn't skipped gets at least one bond checked, or the file is refused.
 
 ## Other rules that a user would notice
 
@@ -104,6 +105,8 @@
 - Gaps go by the first line of the residue before them, and then by that of the one after.
 - SSBOND and LINK name a residue by its name too. An alternate in a LINK matches only that alternate,
   and not an atom that has none. Symmetry codes are compared as text, and nothing else is read from
-  a line that's skipped for them.
+  a line that's skipped for them. A malformed one is refused even if the other is the same.
+- Nothing else is read from a LINKR that marks a gap, and it adds no gap to the report. A LINK whose
+  atom names are blank is refused.
 - The error for what the templates lack names each residue name once, and each pair of a residue
   name and an atom name once. It doesn't list the atoms of a residue that has no template.

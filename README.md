@@ -82,6 +82,8 @@ given in two ways is one bond.
   `Gap in the chain: A/ALA3 to A/ALA7.`, which changes no verdict.
 - **SSBOND** bonds two residues' SG atoms, and **LINK** the two atoms that it names, where a blank
   alternate means any. Either is skipped if its symmetry codes differ, where blank means 1555.
+- **LINKR** is read as LINK, but is ignored if both its atom names are blank, since that only marks
+  a gap.
 
 Besides what's refused in JSON, these get no verdict:
 
@@ -92,6 +94,8 @@ Besides what's refused in JSON, these get no verdict:
 - A line with an atom past its first column, as when it's indented or the line before lacks its line
   break. That means ATOM or HETATM with three numbers where, counting columns from that word, the
   coordinates belong. The error gives the line. One that starts with REMARK may quote an atom.
+- An SSBOND or a link with a symmetry code, in columns 60 to 65 or 67 to 72, that's neither blank nor
+  four to six digits. The error gives the line.
 - No resolution, or `--resolution` without `--residues`.
 - Even if unused: two templates of one name, two atoms of one name in a template, a bond from an
   atom to itself, or a bond, head or tail that names an atom which its template lacks.

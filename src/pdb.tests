@@ -188,3 +188,25 @@ test "a link that joins no two atoms is refused" {
     problem: :bad_number,
   }
 }
+
+test "a malformed symmetry code is refused, even if the other is the same" {
+  (first, second) = (" O   HOH A   1", " O   HOH A   2")
+  bad = each("555", "1_555", "+1555", "1 555", "\t1555").pad_start(6)
+  line = link(first, second, each(bad, "  1555 {bad}", "{bad} {bad}"))
+  expect read_lines([atom(first), atom(second), line]) fails LineError {
+    line_number: 3,
+    problem: :bad_symmetry,
+  }
+}
+
+test "only a LINKR marks a gap, and only if both its atom names are blank" {
+  (named, blank) = (" O   HOH A   1", "     HOH A   2")
+  marker = link(blank, blank, each("", "gap")).replace("LINK ", "LINKR")
+  expect bonds_in([atom(named), marker]).is_empty()
+
+  half_named = each(link(named, blank), link(blank, named)).replace("LINK ", "LINKR")
+  expect read_lines([atom(named), each(half_named, link(blank, blank))]) fails LineError {
+    line_number: 2,
+    problem: :empty_link,
+  }
+}

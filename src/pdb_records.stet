@@ -18,7 +18,7 @@ pub data AtomRecord {
 // An `alternate` of "" means any.
 pub data LinkEnd { id: AtomName, alternate: Alternate }
 
-// An SSBOND or LINK line that isn't skipped.
+// An SSBOND, LINK or LINKR line that isn't skipped.
 pub data Link { line_number: Int, first: LinkEnd, second: LinkEnd }
 
 pub data Records {
@@ -32,6 +32,7 @@ pub table Problem | message: Str {
   bad_number      | "a residue number isn't a whole number"
   bad_coordinate  | "a coordinate isn't a number from -100000 to 100000"
   bad_alternate   | "an alternate must be a letter, a digit or blank"
+  bad_symmetry    | "a symmetry code, in columns 60-65 or 67-72, isn't blank or four to six digits"
   not_utf8        | "a name isn't UTF-8"
   hidden_atom     | "an atom follows a CR, but lines must end in LF or CRLF"
   stray_atom      | "an atom's ATOM or HETATM isn't the first word of its line"
@@ -90,10 +91,9 @@ pub fn Records.of(contents: [u8]) -> Records {
       }
 
       records.atoms.push(atom)
-    } else if name == "SSBOND" or name == "LINK" {
-      if joins_copies(line) { continue }
+    } else if name == "SSBOND" or name == "LINK" or (name == "LINKR" and not marks_a_gap(line)) {
       link = read_link(line, line_number) catch problem { fail LineError { line_number, problem } }
-      records.links.push(link)
+      records.links.push(link else continue)
     } else if name == "TER" {
       ter_count += 1
     } else if name == "MODEL" {
@@ -164,16 +164,23 @@ fn read_atom(line: [u8], line_number: Int, ter_count: Int) -> AtomRecord {
   }
 }
 
-// Whether an SSBOND or a LINK joins two copies of the model in its crystal.
-fn joins_copies(line: [u8]) -> Bool {
-  symmetry_code(columns(line, 60, 65)) != symmetry_code(columns(line, 67, 72))
+// A LINKR that names no atoms only says that its chain has a gap.
+fn marks_a_gap(line: [u8]) -> Bool {
+  columns(line, 13, 16).is_empty() and columns(line, 43, 46).is_empty()
 }
 
-fn symmetry_code(field: [u8]) -> [u8] {
-  if field.is_empty() { "1555" } else { field }
+fn read_symmetry_code(field: [u8]) -> [u8] {
+  if field.is_empty() { return "1555" }
+  if field.size < 4 or not field.all(byte => byte.is_digit()) { fail Problem.bad_symmetry }
+  field
 }
 
-fn read_link(line: [u8], line_number: Int) -> Link {
+// Returns none if it joins two copies of the model in its crystal.
+fn read_link(line: [u8], line_number: Int) -> Link? {
+  if read_symmetry_code(columns(line, 60, 65)) != read_symmetry_code(columns(line, 67, 72)) {
+    return none
+  }
+
   if columns(line, 1, 6) == "SSBOND" {
     return Link { line_number, first: read_sulfur(line, 12), second: read_sulfur(line, 26) }
   }
