@@ -405,6 +405,17 @@ test "unknown residues, and a file that's cut short, get no verdict" with scenar
   })
 }
 
+test "a coordinate that overflows its columns gets no verdict" with scenarios {
+  coordinates =
+    each("   0.000   0.000-1000.319", "   0.000-1000.319   0.000", "-1000.319   0.000   0.000")
+  message = "a coordinate overflows its eight columns, or isn't a number from -100000 to 100000"
+  with_pdb_cases(() => {
+    change_file("far.pdb", "   0.000   0.000-1000.319", coordinates)
+    expect run_command("far.pdb {pdb_options}")
+      == CommandResult { exit_code: 2, stderr: "release-check: far.pdb: line 3: {message}\n" }
+  })
+}
+
 const joined_options = "{pdb_options} --explanations explanations.json"
 
 test "a water that's appended with a byte order mark is still judged" with scenarios {
