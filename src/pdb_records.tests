@@ -1,3 +1,5 @@
+import random { Rng }
+
 const serine = "ATOM      7  OG BSER H-100A   -200.000-198.542   0.708  0.50 20.00           O"
 
 // The line, with other text from this column on.
@@ -124,4 +126,29 @@ test resolution_of {
   "REMARK   2 RESOLUTION.    0.00 ANGSTROMS."                         => none
   "REMARK   2 RESOLUTION.  1.8001 ANGSTROMS."                         => none
   "REMARK   3 RESOLUTION.    1.80 ANGSTROMS."                         => none
+}
+
+// It's at or near a power of ten, where one more column is needed, and may be far out of range.
+fn random_coordinate(edit rng: Rng) -> Quantity {
+  power = 1000 * 10.pow(rng.below([4, 10][rng.below(2)]))
+  Quantity.units([power, -power][rng.below(2)] + [0, rng.below(4000) - 2000][rng.below(2)])
+}
+
+test "an atom that's written to three places is read exactly if it fits, and else refused" (
+  seed: u64,
+) {
+  var rng = random.new(seed)
+  ending = each("", "  1.00 20.00", "100.00 20.00")
+  for _ in 0..200 {
+    coordinates = List.filled_by(3, _ => random_coordinate(edit rng))
+    written = coordinates.map(coordinate => coordinate.text().pad_start(8)).join("")
+    line = serine[..30] + written + ending
+    if written.size == 24 {
+      position = Records.of(line).atoms[0].position
+      expect [position.x.units, position.y.units, position.z.units]
+        == coordinates.map(coordinate => 1_000_000 * coordinate.units)
+    } else {
+      expect Records.of(line) fails LineError { line_number: 1, problem: :bad_coordinate }
+    }
+  }
 }
