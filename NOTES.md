@@ -28,6 +28,7 @@
 12. Explanations never hide a finding, or change a count, a score, a rank or the order of the spots.
 13. A model with an unanswered spot never gets the verdict `release`.
 14. An SSBOND or a link that isn't skipped gets at least one bond checked, or the file is refused.
+15. Shifting a PDB file's atoms, written to three places, keeps its report or gets it refused.
 
 ## Other rules that a user would notice
 
@@ -95,6 +96,8 @@
   coordinates' columns. Then it's refused, by rule 9.
 - A number in a PDB file is a plain decimal. One that's blank, has an exponent or is out of range is
   bad, and so is a residue number that isn't whole.
+- An atom with only digits in columns 39 to 48 is refused for its columns, by rule 15. That's how a y
+  of a million or more overflows, and it can leave column 55 blank.
 - The file's resolution is the first word after `REMARK   2 RESOLUTION.`, on the first such line
   where that's a valid one. `NOT APPLICABLE` is none.
 - A file name's leading dot doesn't start an extension.

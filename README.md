@@ -94,6 +94,9 @@ Besides what's refused in JSON, these get no verdict:
 - A line with an atom past its first column, as when it's indented or the line before lacks its line
   break. That means ATOM or HETATM with three numbers where, counting columns from that word, the
   coordinates belong. The error gives the line. One that starts with REMARK may quote an atom.
+- A coordinate that overflows its eight columns, as -1000.000 does. An atom is refused if it has a
+  digit or a point in column 55, unless z's point is in column 51, so an occupancy of 100.00 is fine.
+  The error gives the line.
 - An SSBOND or a link with a symmetry code, in columns 60 to 65 or 67 to 72, that's neither blank nor
   four to six digits. The error gives the line.
 - No resolution, or `--resolution` without `--residues`.

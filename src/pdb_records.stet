@@ -30,7 +30,7 @@ pub data Records {
 pub table Problem | message: Str {
   cut_short       | "an atom's line ends before column 54"
   bad_number      | "a residue number isn't a whole number"
-  bad_coordinate  | "a coordinate isn't a number from -100000 to 100000"
+  bad_coordinate  | "a coordinate overflows its eight columns, or isn't a number from -100000 to 100000"
   bad_alternate   | "an alternate must be a letter, a digit or blank"
   bad_symmetry    | "a symmetry code, in columns 60-65 or 67-72, isn't blank or four to six digits"
   not_utf8        | "a name isn't UTF-8"
@@ -151,6 +151,7 @@ fn hides_an_atom(line: [u8]) -> Bool {
 
 fn read_atom(line: [u8], line_number: Int, ter_count: Int) -> AtomRecord {
   if line.size < 54 { fail Problem.cut_short }
+  if has_overflowed(line) { fail Problem.bad_coordinate }
   AtomRecord {
     line_number,
     ter_count,
@@ -162,6 +163,18 @@ fn read_atom(line: [u8], line_number: Int, ter_count: Int) -> AtomRecord {
       z: coordinate_in(columns(line, 47, 54)) else fail Problem.bad_coordinate,
     },
   }
+}
+
+// Whether the coordinates have been pushed past column 54. If z's point is in its place, what
+// follows z is an occupancy, such as 100.00.
+fn has_overflowed(line: [u8]) -> Bool {
+  require line.size >= 54
+
+  z_runs_on = columns(line, 55, 55) is ['0'..='9' | '.'] and columns(line, 51, 51) != "."
+
+  // A y in the millions can push z so far that only its padding is in column 55.
+  y_runs_on = line[38..48].all(byte => byte.is_digit())
+  z_runs_on or y_runs_on
 }
 
 // A LINKR that names no atoms only says that its chain has a gap.

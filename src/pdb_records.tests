@@ -25,7 +25,7 @@ test "an atom is read by its columns, whatever its serial number and its line's 
 }
 
 test "every field may be full" {
-  line = "HETATM123456HD211A1BCD1234E678-123.4561234.567-0.00001999999"
+  line = "HETATM123456HD211A1BCD1234E678-123.4561234.567-0.00001 99999"
   residue = Residue { chain: "D", number: 1234, insertion: "E", name: "A1B" }
   expect Records.of(line).atoms == [
     AtomRecord {
@@ -59,6 +59,23 @@ test "an atom's line that's cut short is refused" {
 test "a bad coordinate is refused" {
   bad = each("", "-", ".", "nan", "inf", "1e1", "1.0 0", "1,000", "********", "100000.1", "\t1.0")
   expect Records.of(overwritten(serine, each(31, 39, 47), bad.pad_start(8))) fails LineError {
+    line_number: 1,
+    problem: :bad_coordinate,
+  }
+}
+
+test "a digit or a point in column 55 is refused, unless z's point is in column 51" {
+  expect Records.of(serine[..54] + each("100.00", ".50000")).atoms == [serine_at(1)]
+
+  z_onward = each("-1000.319", "10000.319", "-0.00001999999", "     0.5100.00", "       5.000")
+  expect Records.of(serine[..46] + z_onward) fails LineError {
+    line_number: 1,
+    problem: :bad_coordinate,
+  }
+}
+
+test "a y that pushes z's digits past column 55 is refused" {
+  expect Records.of(serine[..30] + "-10000.000" + "10000000.000" + "   1.319") fails LineError {
     line_number: 1,
     problem: :bad_coordinate,
   }
