@@ -369,6 +369,50 @@ test "a disulfide and a metal site are bonded by SSBOND and LINK" with scenarios
   expect_linked("links.pdb", CommandResult { exit_code: 0, stdout })
 }
 
+test "a half-broken disulfide is released" with scenarios {
+  stdout = """
+    open: release
+
+             checked  found  score
+    bonds          4      0   0.00
+    angles         2      0   0.00
+    clashes        5      0   0.00
+    Not ranked: 0 earlier models within 0.250 Å of 2.000 Å resolution, and it takes 5.
+
+    """
+  expect_linked("open.pdb", CommandResult { exit_code: 0, stdout })
+}
+
+test "SSBOND bonds the pairs up to 2.500 Å, or all if there are none, and LINK bonds all"
+    with scenarios {
+  stdout = """
+    sulfurs: revise
+    - there's a severe finding among the bonds
+    - the score for bonds is over 30.00
+    - there's a severe finding among the clashes
+    - the score for clashes is over 40.00
+
+             checked  found   score
+    bonds          5      4  800.00
+    angles         0      0    0.00
+    clashes        9      1  111.12
+    Not ranked: 0 earlier models within 0.250 Å of 2.000 Å resolution, and it takes 5.
+
+    Spot 1: C/CYS3, D/CYS40
+      severe bond C/CYS3/SG D/CYS40/SG:B: 5.000 Å, 148.500 σ from 2.030 Å
+      severe bond C/CYS3/SG D/CYS40/SG:A: 2.501 Å, 23.550 σ from 2.030 Å
+
+    Spot 2: A/CYS3, B/CYS40
+      severe bond A/CYS3/SG B/CYS40/SG:A: 2.500 Å, 23.500 σ from 2.030 Å
+      severe clash A/CYS3/SG B/CYS40/SG:B: 2.501 Å apart, overlapping by 1.099 Å
+
+    Spot 3: E/CYS3, F/CYS40
+      severe bond E/CYS3/SG F/CYS40/SG:B: 6.000 Å, 198.500 σ from 2.030 Å
+
+    """
+  expect_linked("sulfurs.pdb", CommandResult { exit_code: 4, stdout })
+}
+
 test "LINKR is a link, unless it marks a gap" with scenarios {
   stdout = """
     linkr: revise
