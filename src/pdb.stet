@@ -62,6 +62,16 @@ pub fn read_model(
       }
   }
 
+  // However its atoms are placed, an SSBOND or a link that isn't skipped has a bond to check.
+  claim if succeeds {
+    Records.of(contents) returns records and every link in records.links {
+      any i in 0..records.atoms.size, j in 0..records.atoms.size {
+        pdb_rules.link_names(records.atoms, link, i, j)
+          and result.model.bonds.has((records.atoms[i].line_number, records.atoms[j].line_number))
+      }
+    }
+  }
+
   // `check` can't refuse the model for a serial number or a bond that the depositor never wrote.
   claim if succeeds {
     bonding.makes_sense(result.model.identities(), result.model.bonds)

@@ -19,7 +19,7 @@ pub data AtomRecord {
 pub data LinkEnd { id: AtomName, alternate: Alternate }
 
 // An SSBOND, LINK or LINKR line that isn't skipped.
-pub data Link { line_number: Int, first: LinkEnd, second: LinkEnd }
+pub data Link { line_number: Int, is_ssbond: Bool, first: LinkEnd, second: LinkEnd }
 
 pub data Records {
   atoms: List<AtomRecord> = [],
@@ -195,11 +195,12 @@ fn read_link(line: [u8], line_number: Int) -> Link? {
   }
 
   if columns(line, 1, 6) == "SSBOND" {
-    return Link { line_number, first: read_sulfur(line, 12), second: read_sulfur(line, 26) }
+    return Link { line_number, is_ssbond: true, first: read_sulfur(line, 12), second: read_sulfur(line, 26) }
   }
 
   Link {
     line_number,
+    is_ssbond: false,
     first: LinkEnd { id: read_atom_name(line, 13), alternate: read_alternate(line, 17) },
     second: LinkEnd { id: read_atom_name(line, 43), alternate: read_alternate(line, 47) },
   }

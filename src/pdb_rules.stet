@@ -29,7 +29,23 @@ pub spec fn template_gives(atoms: [AtomRecord], catalog: Catalog, i: Int, j: Int
     and template.bonds.has((atoms[i].id.name, atoms[j].id.name))
 }
 
+// An SSBOND leaves out a pair that measures over 2.500 Å, unless all of its pairs do.
 pub spec fn link_gives(atoms: [AtomRecord], link: Link, i: Int, j: Int) -> Bool {
+  link_names(atoms, link, i, j)
+    and (not link.is_ssbond or not is_long(atoms[i], atoms[j]) or is_all_broken(atoms, link))
+}
+
+pub spec fn is_all_broken(atoms: [AtomRecord], link: Link) -> Bool {
+  every i: Size, j: Size {
+    if link_names(atoms, link, i, j) { is_long(atoms[i], atoms[j]) }
+  }
+}
+
+pub spec fn is_long(a: AtomRecord, b: AtomRecord) -> Bool {
+  geometry.distance(a.position, b.position).units > 2500
+}
+
+pub spec fn link_names(atoms: [AtomRecord], link: Link, i: Int, j: Int) -> Bool {
   are_together(atoms, i, j)
     and is_named_by(link.first, atoms[i])
     and is_named_by(link.second, atoms[j])
@@ -69,7 +85,7 @@ pub spec fn are_apart(
     if are_tail_and_head(atoms, catalog, i, j)
         and atoms[i].id.residue == before
         and atoms[j].id.residue == after {
-      geometry.distance(atoms[i].position, atoms[j].position).units > 2500
+      is_long(atoms[i], atoms[j])
     }
   }
 }

@@ -2,7 +2,7 @@
 // none of the library's code, and works on random entries that are then written out as a file.
 import random { Rng }
 import ./geometry { FineLength, Point }
-import ./model { Atom, Model, Residue }
+import ./model { Alternate, Atom, Model, Residue }
 import ./pdb { Reading }
 import ./pdb_bonds { Gap }
 import ./pdb_records { LineError }
@@ -76,6 +76,37 @@ fn random_entries(seed: u64) -> List<Entry> {
   entries
 }
 
+fn cysteine(chain: Str) -> Residue { Residue { chain, number: 1, name: "CYS" } }
+
+fn random_sulfur(edit rng: Rng, serial: Int, chain: Str, alternate: Alternate) -> Atom {
+  Atom {
+    ..random_atom(edit rng, serial),
+    residue: cysteine(chain),
+    name: "SG",
+    atom_type: "CYS-SG",
+    alternate,
+  }
+}
+
+// Three sulfurs, most of which have alternates, and two bonds between them. The files above seldom
+// have a disulfide that's half broken.
+fn random_disulfides(seed: u64) -> List<Entry> {
+  var rng = random.new(seed), entries = List<Entry>()
+  for chain in ["A", "B", "C"] {
+    for alternate in pick(edit rng, ["", "A,B", "B,A", "A,B,C"]).split(',') {
+      entries.push(:atom(random_sulfur(edit rng, entries.size + 1, chain, alternate)))
+    }
+  }
+
+  atoms = atoms_of(entries)
+  (first, last) = (Atom { ..atoms[0], alternate: "" }, atoms[atoms.size - 1])
+  entries.push(:ssbond(cysteine("B"), first.residue))
+  entries.push(
+    if rng.below(2) == 0 { :ssbond(first.residue, last.residue) } else { :link(first, last) }
+  )
+  entries
+}
+
 fn atom_columns(atom: Atom) -> Text {
   Residue { chain, number, insertion, name } = atom.residue
   " {atom.name.pad_end(3)}{atom.alternate.pad_end(1)}{name} {chain.pad_end(1)}"
@@ -119,6 +150,8 @@ fn links(entry: Entry, a: Atom, b: Atom) -> Bool {
     :atom(_) | :ter | :skipped(_, _) => false
   }
 }
+
+fn is_long(a: Atom, b: Atom) -> Bool { (F64(a.position.x) - F64(b.position.x)).abs() > 2.5005 }
 
 fn is_faulty(atoms: [Atom], entry: Entry) -> Bool {
   match entry {
@@ -168,7 +201,7 @@ fn Plain.chain(edit self, atoms: [Atom], before: Residue, after: Residue) {
   }
 
   is_jump = not (0 <= after.number - before.number <= 1)
-  if is_jump and pairs.all(((a, b)) => (F64(a.position.x) - F64(b.position.x)).abs() > 2.5005) {
+  if is_jump and pairs.all(((a, b)) => is_long(a, b)) {
     @gaps.push(Gap { before, after })
     @rules_used.add("gap")
     return
@@ -176,6 +209,21 @@ fn Plain.chain(edit self, atoms: [Atom], before: Residue, after: Residue) {
 
   for (a, b) in pairs {
     @bond(a, b, if is_jump { "jump" } else { "chain" })
+  }
+}
+
+fn Plain.link(edit self, atoms: [Atom], entry: Entry) {
+  pairs = atoms.flat_map(a => atoms.filter(b => links(entry, a, b)).map(b => (a, b)))
+  for (a, b) in pairs {
+    if entry is :link(_, _) {
+      @bond(a, b, "link")
+    } else if not is_long(a, b) {
+      @bond(a, b, "ssbond")
+    } else if pairs.all(((c, d)) => is_long(c, d)) {
+      @bond(a, b, "broken")
+    } else {
+      @rules_used.add("half_broken")
+    }
   }
 }
 
@@ -190,12 +238,10 @@ fn plain_reading(entries: [Entry]) -> Plain {
           and are_together(a, b) {
         plain.bond(a, b, "template")
       }
-
-      if entries.first_where(entry => links(entry, a, b)) is some(entry) {
-        plain.bond(a, b, if entry is :link(_, _) { "link" } else { "ssbond" })
-      }
     }
   }
+
+  for entry in entries { plain.link(atoms, entry) }
 
   for before in residues {
     for after in residues {
@@ -223,20 +269,25 @@ fn expect_agreement(entries: [Entry]) -> List<Text> {
 }
 
 test "a PDB file's atoms, bonds and gaps agree with the plain version" (seed: u64) {
-  _ = expect_agreement(random_entries(seed))
+  _ = expect_agreement(each(random_entries(seed), random_disulfides(seed)))
 }
 
 test "the two agree on files that call on every rule" {
   var seen = Set<Text>()
-  for seed in 0..200 { seen.extend(expect_agreement(random_entries(u64(seed)))) }
+  for seed in 0..200 {
+    seen.extend(expect_agreement(random_entries(u64(seed))))
+    seen.extend(expect_agreement(random_disulfides(u64(seed))))
+  }
 
-  expect seen.keys().sorted()
-    == ["chain", "empty_link", "gap", "jump", "link", "repeated_atom", "ssbond", "template"]
+  expect seen.keys().sorted() == [
+    "broken", "chain", "empty_link", "gap", "half_broken", "jump", "link", "repeated_atom",
+    "ssbond", "template",
+  ]
 }
 
-// A jump in numbering is where coordinates have a say in the bonds.
+// Coordinates have a say in the bonds at a jump in numbering, and in an SSBOND.
 test "turning and shifting a file keeps its bonds and gaps" (seed: u64, thousandths: u16) {
-  entries = random_entries(seed)
+  entries = each(random_entries(seed), random_disulfides(seed))
   shift = FineLength.units(1_000_000 * Int(thousandths))
   moved = entries.map(entry => {
     :atom(atom) = entry else return entry
@@ -315,13 +366,7 @@ fn copy_named(field: Str) -> Text? {
 
 test "a link is bonded or refused, unless its codes name two copies of the model" (seed: u64) {
   var rng = random.new(seed)
-  sulfurs = [("A", 1), ("B", 2)].map(((chain, serial)) => Atom {
-    ..random_atom(edit rng, serial),
-    residue: Residue { chain, number: 1, name: "CYS" },
-    name: "SG",
-    alternate: "",
-  })
-
+  sulfurs = [random_sulfur(edit rng, 1, "A", ""), random_sulfur(edit rng, 2, "B", "")]
   link = line_of(:link(sulfurs[0], sulfurs[1]))
   ssbond = line_of(:ssbond(sulfurs[0].residue, sulfurs[1].residue))
   start = each(link, link.replace("LINK ", "LINKR"), ssbond).pad_end(57)
