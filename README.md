@@ -80,8 +80,10 @@ given in two ways is one bond.
 - **A gap.** If the next number is neither the same nor one more, two such residues are bonded only
   if one of their bonds would measure 2.500 Å or less. Otherwise the report has a line like
   `Gap in the chain: A/ALA3 to A/ALA7.`, which changes no verdict.
-- **SSBOND** bonds two residues' SG atoms, and **LINK** the two atoms that it names, where a blank
-  alternate means any. Either is skipped if its symmetry codes differ, where blank means 1555.
+- **SSBOND** bonds two residues' SG atoms. If they have alternates, it bonds only the pairs that
+  measure 2.500 Å or less, or all of them if none does. A pair that's left unbonded can clash.
+- **LINK** bonds the two atoms that it names, at any distance, where a blank alternate means any. A
+  LINK or an SSBOND is skipped if its symmetry codes differ, where blank means 1555.
 - **LINKR** is read as LINK, but is ignored if both its atom names are blank, since that only marks
   a gap.
 

@@ -91,6 +91,11 @@ pub fn read_model(
   atoms = typed_atoms(records.atoms, catalog)
   connections = pdb_bonds.connect(records, catalog)
   bonds = connections.bonds.map(((i, j)) => (atoms[i].serial, atoms[j].serial))
+  prove every pair in connections.bonds { pdb_rules.are_together(records.atoms, pair.0, pair.1) }
+  prove every i in 0..atoms.size, j in 0..atoms.size {
+    bonds.has((atoms[i].serial, atoms[j].serial)) == connections.bonds.has((i, j))
+  }
+
   Reading { model: Model { name, resolution: chosen, atoms, bonds }, gaps: connections.gaps }
 }
 

@@ -16,7 +16,8 @@ pub data Gap { before: Residue, after: Residue }
 // A bond that's given in two ways is listed twice, which a model allows.
 pub data Connections { bonds: List<Pair>, gaps: List<Gap> }
 
-const longest_bond_across_a_jump: Distance = 2.5
+// Where a file leaves a bond in doubt, its atoms are taken as bonded up to this distance.
+const longest_likely_bond: Distance = 2.5
 
 // A position in a chain. Alternates may put residues of several names at one.
 data Position { chain: Text, number: Int, insertion: Text }
@@ -36,6 +37,10 @@ pub fn connect(records: Records, catalog: Catalog) -> Connections {
     every gap: Gap {
       result.gaps.has(gap) == is_gap(records.atoms, catalog, gap.before, gap.after)
     }
+  }
+
+  claim if succeeds {
+    every link in records.links { pdb_rules.gives_a_bond(records.atoms, link) }
   }
 
   index = index_atoms(records.atoms)
@@ -163,22 +168,42 @@ fn link_bonds(atoms: [AtomRecord], index: AtomIndex, links: [Link]) -> List<Pair
     }
   }
 
+  claim if succeeds {
+    every link in links { pdb_rules.gives_a_bond(atoms, link) }
+  }
+
   var bonds = List<Pair>()
   for at, link in links {
     invariant every i: Size, j: Size {
       bonds.has((i, j)) == any done in links[..at] { link_gives(atoms, done, i, j) }
     }
 
-    pairs = pairs_named(atoms, index, link.first.id, link.second.id)
-      .filter(((i, j)) => allows(link.first, atoms[i]) and allows(link.second, atoms[j]))
-    if pairs.is_empty() {
-      fail LineError { line_number: link.line_number, problem: :empty_link }
-    }
-
-    bonds.append(pairs)
+    bonds.append(bonds_of_link(atoms, index, link))
   }
 
   bonds
+}
+
+fn bonds_of_link(atoms: [AtomRecord], index: AtomIndex, link: Link) -> List<Pair> {
+  proved require is_index_of(index, atoms)
+  claim if succeeds {
+    every i: Size, j: Size { result.has((i, j)) == link_gives(atoms, link, i, j) }
+  }
+
+  claim if succeeds { pdb_rules.gives_a_bond(atoms, link) }
+
+  pairs = pairs_named(atoms, index, link.first.id, link.second.id)
+    .filter(((i, j)) => allows(link.first, atoms[i]) and allows(link.second, atoms[j]))
+  if pairs.is_empty() {
+    fail LineError { line_number: link.line_number, problem: :empty_link }
+  }
+
+  // An SSBOND can't name an alternate, so it doesn't mean one that has swung open.
+  if link.is_ssbond and not are_all_long(atoms, pairs) {
+    return pairs.filter(pair => not is_long(atoms, pair))
+  }
+
+  pairs
 }
 
 fn allows(end: LinkEnd, atom: AtomRecord) -> Bool {
@@ -248,9 +273,11 @@ fn are_all_long(atoms: [AtomRecord], pairs: [Pair]) -> Bool {
     }
   }
 
-  pairs.all(
-    ((i, j)) => geometry.distance(atoms[i].position, atoms[j].position) > longest_bond_across_a_jump
-  )
+  pairs.all(pair => is_long(atoms, pair))
+}
+
+fn is_long(atoms: [AtomRecord], pair: Pair) -> Bool {
+  geometry.distance(atoms[pair.0].position, atoms[pair.1].position) > longest_likely_bond
 }
 
 fn position_of(residue: Residue) -> Position {

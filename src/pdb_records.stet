@@ -195,7 +195,12 @@ fn read_link(line: [u8], line_number: Int) -> Link? {
   }
 
   if columns(line, 1, 6) == "SSBOND" {
-    return Link { line_number, is_ssbond: true, first: read_sulfur(line, 12), second: read_sulfur(line, 26) }
+    return Link {
+      line_number,
+      is_ssbond: true,
+      first: read_sulfur(line, 12),
+      second: read_sulfur(line, 26),
+    }
   }
 
   Link {

@@ -35,7 +35,12 @@ pub spec fn link_gives(atoms: [AtomRecord], link: Link, i: Int, j: Int) -> Bool 
     and (not link.is_ssbond or not is_long(atoms[i], atoms[j]) or is_all_broken(atoms, link))
 }
 
+pub spec fn gives_a_bond(atoms: [AtomRecord], link: Link) -> Bool {
+  any i in 0..atoms.size, j in 0..atoms.size { link_gives(atoms, link, i, j) }
+}
+
 pub spec fn is_all_broken(atoms: [AtomRecord], link: Link) -> Bool {
+  opaque
   every i: Size, j: Size {
     if link_names(atoms, link, i, j) { is_long(atoms[i], atoms[j]) }
   }
