@@ -460,6 +460,22 @@ test "a coordinate that overflows its columns gets no verdict" with scenarios {
   })
 }
 
+test "a TER keeps two molecules apart, wherever its serial number starts" with scenarios {
+  stdout = """
+    large: release
+
+             checked  found  score
+    bonds          1      0   0.00
+    angles         0      0   0.00
+    clashes        4      0   0.00
+    Not ranked: 3 earlier models within 0.250 Å of 2.000 Å resolution, and it takes 5.
+
+    """
+  with_pdb_cases(() => {
+    expect run_command("large.pdb {pdb_options}") == CommandResult { exit_code: 0, stdout }
+  })
+}
+
 const joined_options = "{pdb_options} --explanations explanations.json"
 
 test "a water that's appended with a byte order mark is still judged" with scenarios {
