@@ -169,3 +169,10 @@ test "an atom that's written to three places is read exactly if it fits, and els
     }
   }
 }
+
+test "a line that starts with TER is one, unless a letter comes straight after" (rest: List<u8>) {
+  next = u8(each(0..256))
+  line = concat(["TER".bytes, [next], rest.filter(byte => byte != '\n')])
+  atoms = Records.of(concat([line[..], "\n{serine}".bytes])).atoms
+  expect atoms.map(atom => atom.ter_count) == [if next is 'A'..='Z' | 'a'..='z' { 0 } else { 1 }]
+}
