@@ -113,7 +113,7 @@ test "a jump with no bond to measure is a gap, unless a template has no tail or 
 
 test "TER ends every chain, but only between two positions' first lines" {
   (first, tail, head) = (atom(" O   HOH A   1"), atom(" C   ALA A   1"), atom(" N   ALA A   2"))
-  ter = each("TER", "TER       2      ALA B   9")
+  ter = each("TER", "TER       2      ALA B   9", " TER")
   expect bonds_in([tail, ter, head]).is_empty()
   expect bonds_in([first, ter, tail, head]).is_empty()
   expect bonds_in([first, head, ter, tail]) == [(2, 4)]

@@ -94,7 +94,7 @@ pub fn Records.of(contents: [u8]) -> Records {
     } else if name == "SSBOND" or name == "LINK" or (name == "LINKR" and not marks_a_gap(line)) {
       link = read_link(line, line_number) catch problem { fail LineError { line_number, problem } }
       records.links.push(link else continue)
-    } else if name == "TER" {
+    } else if is_named(line, "TER") {
       ter_count += 1
     } else if name == "MODEL" {
       if has_model { fail LineError { line_number, problem: :second_model } }
@@ -114,12 +114,17 @@ fn columns(line: [u8], first: Column, last: Column) -> [u8] {
   line[min(first - 1, line.size)..min(last, line.size)].trim_chars(" ")
 }
 
-// A serial number of six or seven digits spills into the columns after ATOM.
+// A long serial number spills into the columns after a short name, so only a letter there makes it
+// another name.
+fn is_named(line: [u8], name: [u8]) -> Bool {
+  rest = line.strip_prefix(name) else return columns(line, 1, 6) == name
+  not (rest.size > 0 and rest[0].is_letter())
+}
+
 pub fn is_atom(line: [u8]) -> Bool {
   claim if line.starts_with("ATOM ") or line.starts_with("HETATM") { result }
 
-  if line.starts_with("ATOM") { return not (line.size > 4 and line[4].is_letter()) }
-  line.starts_with("HETATM") or columns(line, 1, 6) == "ATOM"
+  is_named(line, "ATOM") or line.starts_with("HETATM")
 }
 
 // Whether this is ATOM or HETATM with three numbers where, counting from that word, an atom has its
