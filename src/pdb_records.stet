@@ -4,6 +4,8 @@ import ./model { Alternate, Residue, Resolution }
 
 type Column = Int where 1 <= it <= 80
 
+const z_column: Column = 47  // where an atom's last coordinate starts
+
 pub data AtomName { residue: Residue, name: Text }
 
 // An ATOM or HETATM line.
@@ -130,10 +132,11 @@ pub fn is_atom(line: [u8]) -> Bool {
 // Whether this is ATOM or HETATM with three numbers where, counting from that word, an atom has its
 // coordinates. Prose that has the word doesn't pass.
 fn looks_like_atom(text: [u8]) -> Bool {
-  (text.starts_with("ATOM") or text.starts_with("HETATM"))
+  text.size >= z_column
+    and (text.starts_with("ATOM") or text.starts_with("HETATM"))
     and decimal_in<FineLength>(columns(text, 31, 38)) is not none
     and decimal_in<FineLength>(columns(text, 39, 46)) is not none
-    and decimal_in<FineLength>(columns(text, 47, 54)) is not none
+    and decimal_in<FineLength>(columns(text, z_column, 54)) is not none
 }
 
 // Whether the line has an atom that wouldn't be read. A remark may quote one.
@@ -142,7 +145,7 @@ fn has_stray_atom(line: [u8]) -> Bool {
 
   if line.starts_with("REMARK") { return false }
   first_unread = if is_atom(line) { 1 } else { 0 }
-  for from in first_unread..line.size {
+  for from in first_unread..=line.size - z_column {
     if looks_like_atom(line[from..]) { return true }
   }
 
