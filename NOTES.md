@@ -2,13 +2,9 @@
 
 ## Open questions about the spec
 
-1. Can an explanation release a model that has a severe finding? The ticket for `--explanations`
-   releases a model once all its spots are answered, and its only exceptions are scores and
-   percentiles. But rule 5 below says that such a model is never released, and the ticket doesn't
-   name that rule. So today it stays at `revise`, with its explanations printed.
-2. Should one explanation answer two spots whose residues are printed alike? It takes odd names,
-   such as two chains that differ only in a control character. Today it answers both, and is printed
-   under each, since there's no other way to name either.
+1. Should an SSBOND, a link or a TER that doesn't start its line be refused, as an atom is? Today
+   one is ignored with no warning if the line before lacks its line break or ends in a CR alone, and
+   it may be if it's indented. Rule 14 is taken to cover those that start their lines.
 
 ## Rules that must always hold
 
@@ -72,6 +68,8 @@
   explained.
 - An explanation's residue is compared with the printed one as it stands, so case and spaces matter,
   and a control character in a name has to be written as the U+FFFD that replaces it.
+- One explanation answers both of two spots whose residues are printed alike, and is printed under
+  each.
 - An explanation that's given twice is printed twice, whether it's used or not.
 - An explanation's residue or text is blank if it has only white space, which includes tabs, line
   breaks and Unicode's other spaces, even those of no width.

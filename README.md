@@ -172,7 +172,8 @@ printed = report_text.render(report, reading.model, criteria, reading.gaps)
   together, so they make no clash or angle, and a chain of bonds can't run through both.
 - **A trouble spot** is a group of findings that are linked by shared residues. Spots with more
   severe findings, which are those that reach `severe_at`, come first. After that the heavier spot
-  comes first, where each finding weighs its deviation divided by its `flag_at`.
+  comes first, where each finding weighs its deviation divided by its `flag_at`, rounded down to
+  three places.
 - **A score** is the findings per 1,000 bonds, per 1,000 angles or, for clashes, per 1,000 atoms.
 - **A peer is comparable** if its resolution is within `resolution_window` of the model's. With at
   least `min_peers` of those, each score gets a place, and a percentile, which is the share of them
@@ -200,6 +201,23 @@ NOTES.md has the finer rules.
 - **Other bonds need an SSBOND or a LINK,** such as one that closes a cyclic peptide. CONECT is
   ignored, and the crystal's other copies of the model aren't checked at all.
 - **A PDB file that's cut short between atoms is a smaller model,** since missing atoms are no fault.
+- **An atom that's missing between two others can make them clash,** since no chain of bonds joins
+  them any more. Without its CA, an alanine's N, C and CB all clash with each other.
+- **A model with no bonds ranks first for bonds,** and for angles, since it scores 0. One of only CA
+  atoms can be released in first place. The report shows that 0 were checked.
+- **Some damage to a PDB file's lines gets no warning.**
+  - An atom that's joined to the end of a REMARK is taken for a quotation. One past its line's first
+    column is also lost if its coordinates aren't three numbers in their columns, as when x overflows.
+  - An SSBOND, a link or a TER can be lost if anything but a byte order mark comes before it on its
+    line. So is a TER with a letter straight after it, as when END is joined to it.
+  - Symmetry codes are only checked for their form, and compared as text. A mistyped one, or 01555
+    beside 1555, gets its link skipped. A LINKR that marks a gap doesn't break the chain.
+- **A PDB file's coordinates have eight columns.** With three places, that's from -999.999 to
+  9999.999, so shift a model that reaches further, or give it in JSON. A z that doesn't have three
+  places is refused if an occupancy of 100.00 follows it.
+- **An SSBOND goes by distance alone,** and not by occupancy. One pair of sulfurs at 2.500 Å or less
+  leaves all its longer pairs unchecked as bonds, even one that's meant to be closed. A LINK gets
+  such a pair checked. A disulfide that's open in every alternate still gets long bonds.
 - **Nothing judges what an explanation says.** Any text that isn't blank answers a whole spot,
   however many findings it has, and even if it was written for an earlier version of the model.
 - **A mirror image gets the same report,** though its amino acids have the wrong hand.
@@ -259,23 +277,22 @@ These are proved, for all inputs:
   within 1 in the ninth, and no bond or radius is over 30 Å. The proof takes a turn's matrix to be
   of fractions, which can come as close as you like to any turn.
 - **A PDB file's atoms.** Unless the file is refused, each line that starts with ATOM or HETATM is
-  exactly one atom. This holds only if the word is the very first thing on its line.
+  exactly one atom, unless a letter follows ATOM. Outside a remark, neither word has three numbers
+  in its coordinates' columns anywhere else, so no such atom is lost or shares a line. What counts as
+  a line or a number is only tested.
 - **A PDB file's bonds.** Given the atoms, TERs and links that were read from it, two atoms are
   bonded exactly when a rule under "PDB files" says so, and the gaps are exactly those described
-  there. Chains of different names are bonded only by an SSBOND or a LINK. `check` never refuses the
-  model for a serial number or for a bond that doesn't join two atoms.
+  there. Each SSBOND or link that was read gives the model at least one bond, or the file is refused.
+  Chains of different names are bonded only by an SSBOND or a link. `check` never refuses the model
+  for a serial number or for a bond that doesn't join two atoms.
 - **Templates** are refused for exactly the faults that are listed under "PDB files".
 
 The proofs stop here:
 
 - They take a JSON model's bonds on trust, and don't cover a turn that's rounded to fewer places, as
   the limits above say.
-- Nothing proves that every atom and TER of a PDB file is noticed, and some are skipped with no
-  warning. An atom can be lost if anything comes before it on its line, such as a byte order mark
-  where two files were joined. A TER is missed if its serial number starts before column 7.
-  Either can change a verdict, as the examples in REVIEWS.md show.
-- Moving is proved of a model with its bonds given. That a move keeps a PDB file's bonds, where its
-  numbering jumps, is only tested.
+- Moving is proved of a model with its bonds given. That a shifted PDB file is read exactly or
+  refused is only tested. So is that a move keeps its bonds, at a jump in numbering or an SSBOND.
 - An angle is worked out from its triangle's three sides in floats, by `Triangle.checked_angle`.
   That formula is only tested, against another one. The sides are proved, as is every distance.
 - `check` is proved not to crash, with three exceptions, which are checked at run time: that formula
@@ -290,7 +307,8 @@ These are only tested:
   of its findings and of the reasons.
 - That the order of the tables changes nothing else in a report, such as the order of its spots.
 - Which error a refusal gives.
-- Splitting a PDB file into lines, and reading their columns, TERs, links and resolution.
+- Splitting a PDB file into lines, and reading their columns, TERs, links and resolution. That
+  includes byte order marks, and which links are skipped.
 - That a PDB file's other lines give no atom, that its atoms get the right types, and that its gaps
   are in order.
 - Which PDB files are refused, and that none crashes the reader.
