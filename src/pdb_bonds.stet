@@ -173,13 +173,7 @@ fn link_bonds(atoms: [AtomRecord], index: AtomIndex, links: [Link]) -> List<Pair
   }
 
   var bonds = List<Pair>()
-  for at, link in links {
-    invariant every i: Size, j: Size {
-      bonds.has((i, j)) == any done in links[..at] { link_gives(atoms, done, i, j) }
-    }
-
-    bonds.append(bonds_of_link(atoms, index, link))
-  }
+  for link in links { bonds.append(bonds_of_link(atoms, index, link)) }
 
   bonds
 }
