@@ -277,9 +277,9 @@ These are proved, for all inputs:
   within 1 in the ninth, and no bond or radius is over 30 Å. The proof takes a turn's matrix to be
   of fractions, which can come as close as you like to any turn.
 - **A PDB file's atoms.** Unless the file is refused, each line that starts with ATOM or HETATM is
-  exactly one atom, unless a letter follows ATOM. Outside a remark, neither word has three numbers
-  in its coordinates' columns anywhere else, so no such atom is lost or shares a line. What counts as
-  a line or a number is only tested.
+  exactly one atom, unless a letter follows ATOM. A file is refused if, anywhere else outside a
+  remark, either word has three numbers in its coordinates' columns. So no such atom is lost. What
+  counts as a line or a number is only tested.
 - **A PDB file's bonds.** Given the atoms, TERs and links that were read from it, two atoms are
   bonded exactly when a rule under "PDB files" says so, and the gaps are exactly those described
   there. Each SSBOND or link that was read gives the model at least one bond, or the file is refused.

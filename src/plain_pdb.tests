@@ -324,7 +324,7 @@ test "byte order marks at the starts of lines change nothing" (seed: u64, marks:
   expect reading_of(marked.join("\n")) == reading_of(lines.join("\n"))
 }
 
-test "a file is refused if anything but a remark comes before an atom in its line" (
+test "a file is refused if more than a byte order mark precedes an atom, outside a remark" (
   seed: u64,
   junk: Text,
 ) {
