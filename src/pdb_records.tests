@@ -172,7 +172,14 @@ test "an atom that's written to three places is read exactly if it fits, and els
 
 test "a line that starts with TER is one, unless a letter comes straight after" (rest: List<u8>) {
   next = u8(each(0..256))
-  line = concat(["TER".bytes, [next], rest.filter(byte => byte != '\n')])
-  atoms = Records.of(concat([line[..], "\n{serine}".bytes])).atoms
-  expect atoms.map(atom => atom.ter_count) == [if next is 'A'..='Z' | 'a'..='z' { 0 } else { 1 }]
+  line = concat(["TER".bytes, [next], rest.filter(byte => byte != '\n' and next != '\n')])
+  records = Records.of(concat([line[..], "\n{serine}".bytes])) catch error {
+    // Only an atom in the line is a reason to refuse it.
+    expect error is LineError { line_number: 1, problem: :hidden_atom | :stray_atom }
+    expect line.contains("ATOM") or line.contains("HETATM")
+    return
+  }
+
+  expect records.atoms.map(atom => atom.ter_count)
+    == [if next is 'A'..='Z' | 'a'..='z' { 0 } else { 1 }]
 }

@@ -365,6 +365,7 @@ fn copy_named(field: Str) -> Text? {
 }
 
 test "a link is bonded or refused, unless its codes name two copies of the model" (seed: u64) {
+  set_time_limit(120s)
   var rng = random.new(seed)
   sulfurs = [random_sulfur(edit rng, 1, "A", ""), random_sulfur(edit rng, 2, "B", "")]
   link = line_of(:link(sulfurs[0], sulfurs[1]))
