@@ -20,12 +20,16 @@ pub fn change_file(name: Str, from: Str, to: Str) {
   write_file(name, text.replace(from, to))
 }
 
-// Checks the helix after one change to a file.
-fn expect_refusal(name: Str, from: Str, to: Str, message: Str) {
+// How the command ends when it gives no verdict.
+pub fn refusal(message: Str) -> CommandResult {
+  CommandResult { exit_code: 2, stderr: "release-check: {message}\n" }
+}
+
+// A mistake on the command line is worded by std/cli, so only its subject is checked.
+pub fn expect_usage_error(arguments: Str, subject: Str) {
   with_samples(() => {
-    change_file(name, from, to)
-    expect run_command("helix.json {options}")
-      == CommandResult { exit_code: 2, stderr: "release-check: {message}\n" }
+    outcome = run_command(arguments)
+    expect outcome.exit_code == 2 and outcome.stdout == "" and outcome.stderr.contains(subject)
   })
 }
 
@@ -78,7 +82,10 @@ test "inputs that don't fit together get no verdict" with scenarios {
     ("helix.json", "[1, 2]", "[2, 2]", "atom 2 is bonded to itself"),
     ("peers.json", "p2", "p1", "two peers are named p1"),
   )
-  expect_refusal(name, from, to, message)
+  with_samples(() => {
+    change_file(name, from, to)
+    expect run_command("helix.json {options}") == refusal(message)
+  })
 }
 
 test "a value that's out of range or misspelled gets no verdict" with scenarios {
@@ -110,17 +117,18 @@ test "a value that's out of range or misspelled gets no verdict" with scenarios 
       `tables.json: "lengths[0]": line 11: the name at column 64 isn't allowed here`,
     ),
   )
-  expect_refusal(name, from, to, message)
+  with_samples(() => {
+    change_file(name, from, to)
+    expect run_command("helix.json {options}") == refusal(message)
+  })
 }
 
 test "a bond between alternate conformations gets no verdict" with scenarios {
   with_samples(() => {
     change_file("helix.json", `"serial": 1,`, `"serial": 1, "alternate": "A",`)
     change_file("helix.json", `"serial": 2,`, `"serial": 2, "alternate": "B",`)
-    expect run_command("helix.json {options}") == CommandResult {
-      exit_code: 2,
-      stderr: "release-check: atoms 1 and 2 are bonded, but are in different alternate conformations\n",
-    }
+    expect run_command("helix.json {options}")
+      == refusal("atoms 1 and 2 are bonded, but are in different alternate conformations")
   })
 }
 
@@ -134,31 +142,23 @@ test "a placeholder for no alternate can't hide a clash" with scenarios {
       "\"OW\", \"alternate\": \"{placeholder}\"",
       `"OW", "alternate": "A"`,
     )
-    expect run_command("damaged.json {options}") == CommandResult {
-      exit_code: 2,
-      stderr: `release-check: damaged.json: "atoms[0].alternate": `
-        + "must be letters or digits, or empty if the atom has no alternate\n",
-    }
+    expect run_command("damaged.json {options}") == refusal(
+      `damaged.json: "atoms[0].alternate": `
+        + "must be letters or digits, or empty if the atom has no alternate"
+    )
   })
 }
 
 test "a command line without criteria gets no verdict" with scenarios {
-  with_samples(() => {
-    outcome = run_command("helix.json --tables tables.json --peers peers.json")
-    expect outcome.exit_code == 2 and outcome.stdout == "" and outcome.stderr.contains("--criteria")
-  })
+  expect_usage_error("helix.json --tables tables.json --peers peers.json", "--criteria")
 }
 
 test "a missing or empty model gets no verdict" with scenarios {
   with_samples(() => {
-    expect run_command("x {options}")
-      == CommandResult { exit_code: 2, stderr: "release-check: \"x\": no such file or folder\n" }
+    expect run_command("x {options}") == refusal(`"x": no such file or folder`)
 
     write_file("x", `{"name": "x", "resolution": 2, "atoms": [], "bonds": []}`)
-    expect run_command("x {options}") == CommandResult {
-      exit_code: 2,
-      stderr: "release-check: x: a model needs at least one atom\n",
-    }
+    expect run_command("x {options}") == refusal("x: a model needs at least one atom")
   })
 }
 

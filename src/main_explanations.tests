@@ -2,7 +2,7 @@
 import json
 import server/scenarios { CommandResult, read_file, run_command, write_file }
 import ./explanation { Explanation }
-import ./main { change_file, options, with_samples }
+import ./main { change_file, options, refusal, with_samples }
 
 const explained_options = "{options} --explanations explanations.json"
 
@@ -24,13 +24,10 @@ fn run_strained(water: Str, explanations: [Explanation]) -> CommandResult {
   run_command("damaged.json {explained_options}")
 }
 
-// Checks the damaged helix with a list of one explanation, which has these fields.
-fn expect_bad_explanation(fields: Str, message: Str) {
-  with_samples(() => {
-    write_file("explanations.json", `[{` + fields + `}]`)
-    expect run_command("damaged.json {explained_options}")
-      == CommandResult { exit_code: 2, stderr: "release-check: explanations.json: {message}\n" }
-  })
+// Runs the damaged helix with a list of one explanation, which has these fields.
+fn run_with_fields(fields: Str) -> CommandResult {
+  write_file("explanations.json", `[{` + fields + `}]`)
+  run_command("damaged.json {explained_options}")
 }
 
 test "a model whose one spot is explained is released" with scenarios {
@@ -228,7 +225,10 @@ test "a blank residue or text gets no verdict" with scenarios {
     (`"residue": "A/ALA2", "text": ` + blank, "text"),
     (`"text": "Clear.", "residue": ` + blank, "residue"),
   )
-  expect_bad_explanation(fields, "\"[0].{culprit}\": can't be blank")
+  with_samples(() => {
+    expect run_with_fields(fields)
+      == refusal("explanations.json: \"[0].{culprit}\": can't be blank")
+  })
 }
 
 test "an explanation with a missing or unknown field gets no verdict" with scenarios {
@@ -240,5 +240,7 @@ test "an explanation with a missing or unknown field gets no verdict" with scena
       `"[0]": line 1: the name at column 42 isn't allowed here`,
     ),
   )
-  expect_bad_explanation(fields, message)
+  with_samples(() => {
+    expect run_with_fields(fields) == refusal("explanations.json: {message}")
+  })
 }

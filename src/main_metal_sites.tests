@@ -3,7 +3,7 @@ import json
 import server/scenarios { CommandResult, run_command, write_file }
 import ./criteria { PerKind }
 import ./fixtures { peer }
-import ./main { options, with_command }
+import ./main { options, refusal, with_command }
 import ./ranking { Peer }
 
 const site_tables = `{"atom_types": [{"name": "MG", "radius": 1.73}, `
@@ -158,17 +158,14 @@ test "a tie goes to the smaller ideal, though the first row starts with the larg
 }
 
 test "a row that lacks another's further ideal disagrees with it" with scenarios {
-  stderr = "release-check: the tables have rows for OW-MG-OW that disagree\n"
-  expect_site(octahedron, [square_or_straight, square], [], CommandResult { exit_code: 2, stderr })
+  message = "the tables have rows for OW-MG-OW that disagree"
+  expect_site(octahedron, [square_or_straight, square], [], refusal(message))
 }
 
 test "a row that gives an ideal twice is refused, even if the model has no angles" with scenarios {
   repeated = each(`90, "sigma": 8`, `90.000, "sigma": 5`, `180, "sigma": 6`, `180, "sigma": 7`)
   row = square + `, "also": [{"ideal": 180, "sigma": 6}, {"ideal": ` + repeated + "}]"
   earlier_rows = each(0, 1)
-  stderr = "release-check: tables.json: \"angles[{earlier_rows}]\": gives the same ideal twice\n"
-  expect_site(octahedron[..each(1, 6)], [square, row][1 - earlier_rows..], [], CommandResult {
-    exit_code: 2,
-    stderr,
-  })
+  message = "tables.json: \"angles[{earlier_rows}]\": gives the same ideal twice"
+  expect_site(octahedron[..each(1, 6)], [square, row][1 - earlier_rows..], [], refusal(message))
 }

@@ -1,6 +1,6 @@
 // Runs the command on PDB files: the sample's, and those in test/pdb/.
 import server/scenarios { CommandResult, read_file, run_command, write_file }
-import ./main { change_file, options, with_samples }
+import ./main { change_file, expect_usage_error, options, refusal, with_samples }
 
 const pdb_options = "--residues residues.json {options}"
 
@@ -63,8 +63,7 @@ test "a PDB file or a template that's faulty gets no verdict" with scenarios {
   )
   with_samples(() => {
     change_file(name, from, to)
-    expect run_command("damaged.pdb {pdb_options}")
-      == CommandResult { exit_code: 2, stderr: "release-check: {name}: {message}\n" }
+    expect run_command("damaged.pdb {pdb_options}") == refusal("{name}: {message}")
   })
 }
 
@@ -73,10 +72,7 @@ test "a resolution has to be valid, and is only for a PDB file" with scenarios {
     "damaged.json {options} --resolution 1.8",
     "damaged.pdb {pdb_options} --resolution={each("0", "-1", "1.8001", "fine", "")}",
   )
-  with_samples(() => {
-    outcome = run_command(arguments)
-    expect outcome.exit_code == 2 and outcome.stdout == "" and outcome.stderr.contains("resolution")
-  })
+  expect_usage_error(arguments, "resolution")
 }
 
 test "a PDB file's folder, ANISOU and CONECT change nothing" with scenarios {
@@ -268,8 +264,7 @@ test "LINKR is a link, unless it marks a gap" with scenarios {
 
 test "a link whose symmetry codes are out of their columns gets no verdict" with scenarios {
   message = "line 2: a symmetry code, in columns 60-65 or 67-72, isn't blank or four to six digits"
-  stderr = "release-check: codes.pdb: {message}\n"
-  expect_linked("codes.pdb", CommandResult { exit_code: 2, stderr })
+  expect_linked("codes.pdb", refusal("codes.pdb: {message}"))
 }
 
 test "unknown residues, and a file that's cut short, get no verdict" with scenarios {
@@ -278,8 +273,7 @@ test "unknown residues, and a file that's cut short, get no verdict" with scenar
     ("cut.pdb", "line 6: an atom's line ends before column 54"),
   )
   with_pdb_cases(() => {
-    expect run_command("{name} {pdb_options}")
-      == CommandResult { exit_code: 2, stderr: "release-check: {name}: {message}\n" }
+    expect run_command("{name} {pdb_options}") == refusal("{name}: {message}")
   })
 }
 
@@ -289,8 +283,7 @@ test "a coordinate that overflows its columns gets no verdict" with scenarios {
   message = "a coordinate overflows its eight columns, or isn't a number from -100000 to 100000"
   with_pdb_cases(() => {
     change_file("far.pdb", "   0.000   0.000-1000.319", coordinates)
-    expect run_command("far.pdb {pdb_options}")
-      == CommandResult { exit_code: 2, stderr: "release-check: far.pdb: line 3: {message}\n" }
+    expect run_command("far.pdb {pdb_options}") == refusal("far.pdb: line 3: {message}")
   })
 }
 
@@ -344,6 +337,6 @@ test "a water that's indented, or joined to the line before, gets no verdict" wi
   with_pdb_cases(() => {
     change_file("damaged.pdb", "\nHETATM", "{joint}HETATM")
     expect run_command("damaged.pdb {pdb_options} --explanations explanations.json")
-      == CommandResult { exit_code: 2, stderr: "release-check: damaged.pdb: {message}\n" }
+      == refusal("damaged.pdb: {message}")
   })
 }
