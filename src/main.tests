@@ -5,6 +5,15 @@ import server/scenarios { CommandResult, read_file, run_command, write_file }
 const samples = embed "../sample/"
 pub const options = "--tables tables.json --peers peers.json --criteria criteria.json"
 
+// The damaged helix has one finding of each kind.
+pub const damaged_scores = """
+           checked  found  score  place  percentile
+  bonds         49      1  20.41      5          20
+  angles        67      1  14.93      4          40
+  clashes       51      1  19.61      4          40
+  Ranked against 5 earlier models within 0.250 Å of 1.800 Å resolution.
+  """
+
 pub fn with_command(scene: fn()) { scenarios.run(main, autostart: false, scene) }
 
 pub fn with_samples(scene: fn()) {
@@ -45,11 +54,7 @@ test "a damaged helix has to be revised" with scenarios {
     damaged: revise
     - there's a severe finding among the clashes
 
-             checked  found  score  place  percentile
-    bonds         49      1  20.41      5          20
-    angles        67      1  14.93      4          40
-    clashes       51      1  19.61      4          40
-    Ranked against 5 earlier models within 0.250 Å of 1.800 Å resolution.
+    {damaged_scores}
 
     Spot 1: A/ALA8, W/HOH1
       severe clash A/ALA8/CB W/HOH1/O: 2.100 Å apart, overlapping by 1.000 Å

@@ -2,7 +2,7 @@
 import json
 import server/scenarios { CommandResult, read_file, run_command, write_file }
 import ./explanation { Explanation }
-import ./main { change_file, options, refusal, with_samples }
+import ./main { change_file, damaged_scores, options, refusal, with_samples }
 
 const explained_options = "{options} --explanations explanations.json"
 
@@ -17,6 +17,12 @@ const half_occupied = Explanation { residue: "W/HOH1", text: "Half occupied." }
 const near_water = "[8.912, 1.988, 5.13]"
 const far_water = "[9.234, 1.198, 4.608]"
 
+const scores_without_clash = damaged_scores.replace(
+  "clashes       51      1  19.61      4          40",
+  "clashes       51      0   0.00      1         100",
+)
+
+// Runs the damaged helix under another name, with its water at this point.
 fn run_strained(water: Str, explanations: [Explanation]) -> CommandResult {
   change_file("damaged.json", `"damaged"`, `"strained"`)
   change_file("damaged.json", "[8.751, 2.383, 5.391]", water)
@@ -34,11 +40,7 @@ test "a model whose one spot is explained is released" with scenarios {
   stdout = """
     strained: release
 
-             checked  found  score  place  percentile
-    bonds         49      1  20.41      5          20
-    angles        67      1  14.93      4          40
-    clashes       51      0   0.00      1         100
-    Ranked against 5 earlier models within 0.250 Å of 1.800 Å resolution.
+    {scores_without_clash}
 
     Spot 1: A/ALA2
       angle A/ALA2/N A/ALA2/CA A/ALA2/CB: 119.403°, 6.002 σ from 110.400°
@@ -55,11 +57,7 @@ test "two explanations of one spot don't answer another" with scenarios {
   stdout = """
     strained: release with explanations
 
-             checked  found  score  place  percentile
-    bonds         49      1  20.41      5          20
-    angles        67      1  14.93      4          40
-    clashes       51      1  19.61      4          40
-    Ranked against 5 earlier models within 0.250 Å of 1.800 Å resolution.
+    {damaged_scores}
 
     Spot 1: A/ALA2
       angle A/ALA2/N A/ALA2/CA A/ALA2/CB: 119.403°, 6.002 σ from 110.400°
@@ -81,11 +79,7 @@ test "a spot's explanations are in the list's order, and can't add lines" with s
   stdout = """
     strained: release
 
-             checked  found  score  place  percentile
-    bonds         49      1  20.41      5          20
-    angles        67      1  14.93      4          40
-    clashes       51      1  19.61      4          40
-    Ranked against 5 earlier models within 0.250 Å of 1.800 Å resolution.
+    {damaged_scores}
 
     Spot 1: A/ALA2
       angle A/ALA2/N A/ALA2/CA A/ALA2/CB: 119.403°, 6.002 σ from 110.400°
@@ -114,11 +108,7 @@ test "an explained model is still revised for its score or its rank" with scenar
     strained: revise
     - {objection}
 
-             checked  found  score  place  percentile
-    bonds         49      1  20.41      5          20
-    angles        67      1  14.93      4          40
-    clashes       51      0   0.00      1         100
-    Ranked against 5 earlier models within 0.250 Å of 1.800 Å resolution.
+    {scores_without_clash}
 
     Spot 1: A/ALA2
       angle A/ALA2/N A/ALA2/CA A/ALA2/CB: 119.403°, 6.002 σ from 110.400°
@@ -186,11 +176,7 @@ test "a residue that's nearly right answers nothing" with scenarios {
   stdout = """
     strained: release with explanations
 
-             checked  found  score  place  percentile
-    bonds         49      1  20.41      5          20
-    angles        67      1  14.93      4          40
-    clashes       51      0   0.00      1         100
-    Ranked against 5 earlier models within 0.250 Å of 1.800 Å resolution.
+    {scores_without_clash}
     Unused explanation: A/ALA20.
     Unused explanation: a/ala2.
     Unused explanation: A/ALA2/CB.

@@ -1,6 +1,6 @@
 // Runs the command on PDB files: the sample's, and those in test/pdb/.
 import server/scenarios { CommandResult, read_file, run_command, write_file }
-import ./main { change_file, expect_usage_error, options, refusal, with_samples }
+import ./main { change_file, damaged_scores, expect_usage_error, options, refusal, with_samples }
 
 const pdb_options = "--residues residues.json {options}"
 
@@ -308,11 +308,7 @@ test "a water that's appended with a byte order mark is still judged" with scena
     damaged: revise
     - there's a severe finding among the clashes
 
-             checked  found  score  place  percentile
-    bonds         49      1  20.41      5          20
-    angles        67      1  14.93      4          40
-    clashes       51      1  19.61      4          40
-    Ranked against 5 earlier models within 0.250 Å of 1.800 Å resolution.
+    {damaged_scores}
 
     Spot 1: A/ALA8, W/HOH1
       severe clash A/ALA8/CB W/HOH1/O: 2.100 Å apart, overlapping by 1.000 Å
