@@ -289,7 +289,7 @@ test "a coordinate that overflows its columns gets no verdict" with scenarios {
 
 test "a TER keeps two molecules apart, wherever its serial number starts" with scenarios {
   stdout = """
-    large: release
+    ter: release
 
              checked  found  score
     bonds          1      0   0.00
@@ -299,7 +299,7 @@ test "a TER keeps two molecules apart, wherever its serial number starts" with s
 
     """
   with_pdb_cases(() => {
-    expect run_command("large.pdb {pdb_options}") == CommandResult { exit_code: 0, stdout }
+    expect run_command("ter.pdb {pdb_options}") == CommandResult { exit_code: 0, stdout }
   })
 }
 
