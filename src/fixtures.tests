@@ -7,6 +7,8 @@ import ./ranking { Peer }
 import ./tables { AngleRow, AtomType, LengthRow, Tables }
 import ./topology { Topology }
 
+pub fn point(x: Coordinate, y: Coordinate, z: Coordinate) -> Point { Point { x, y, z } }
+
 pub fn on_x_axis(x: Coordinate) -> Point { Point { x, y: 0, z: 0 } }
 
 pub fn residue(number: Int) -> Residue { Residue { chain: "A", number, name: "ALA" } }

@@ -1,66 +1,74 @@
 // Runs the command on a magnesium ion with its waters, whose angles can have several ideals.
 import json
 import server/scenarios { CommandResult, run_command, write_file }
-import ./criteria { PerKind }
-import ./fixtures { peer }
+import ./criteria { Criteria, Limits, PerKind }
+import ./fixtures { peer, point, usual_criteria }
+import ./geometry { Point }
 import ./main { options, refusal, with_command }
+import ./model { Atom, Model, Residue }
 import ./ranking { Peer }
 
+// This is text, since some tests give rows that no value of `Tables` can hold.
 const site_tables = `{"atom_types": [{"name": "MG", "radius": 1.73}, `
   + `{"name": "OW", "radius": 1.4, "is_donor": true, "is_acceptor": true}], `
   + `"lengths": [{"types": ["MG", "OW"], "ideal": 2.07, "sigma": 0.05}], "angles": [ROWS]}`
 
-const site_criteria = `{"limits": {`
-  + `"bonds": {"flag_at": 4, "severe_at": 10, "max_score": 1000, "min_percentile": 0}, `
-  + `"angles": {"flag_at": 4, "severe_at": 10, "max_score": 1000, "min_percentile": 0}, `
-  + `"clashes": {"flag_at": 0.4, "severe_at": 0.9, "max_score": 1000, "min_percentile": 0}}, `
-  + `"contacts": {"bonded_within": 3, "hydrogen_bond_allowance": 0.6}, `
-  + `"comparison": {"resolution_window": 0.25, "min_peers": 2}}`
-
 const square = `"ideal": 90, "sigma": 5`
 const square_or_straight = square + `, "also": [{"ideal": 180, "sigma": 6}]`
 
-const octahedron: List<[F64; 3]> = [
-  [2.07, 0.0, 0.0],
-  [-2.07, 0.0, 0.0],
-  [0.0, 2.07, 0.0],
-  [0.0, -2.07, 0.0],
-  [0.0, 0.0, 2.07],
-  [0.0, 0.0, -2.07],
+const octahedron: List<Point> = [
+  point(2.07, 0, 0),
+  point(-2.07, 0, 0),
+  point(0, 2.07, 0),
+  point(0, -2.07, 0),
+  point(0, 0, 2.07),
+  point(0, 0, -2.07),
 ]
 
-// The ion is at the origin, and is bonded to a water at each position.
-fn site_json(waters: [[F64; 3]]) -> Text {
-  ion = `{"serial": 1, "residue": {"chain": "A", "number": 301, "name": "MG"}, `
-    + `"name": "MG", "type": "MG", "position": [0, 0, 0]}`
-  var atoms: List<Text> = [ion], bonds = List<(Int, Int)>()
-  for index, position in waters {
-    residue = json.object().put("chain", "W").put("number", index + 1).put("name", "HOH").finish()
-    atoms.push(
-      "\{\"serial\": {index + 2}, \"residue\": {residue}, "
-        + "\"name\": \"O\", \"type\": \"OW\", \"position\": {json.encode(position)}}"
-    )
-    bonds.push((1, index + 2))
+// The ion is at the origin, and is bonded to a water at each point.
+fn site_model(waters: [Point]) -> Model {
+  ion = Atom {
+    serial: 1,
+    residue: Residue { chain: "A", number: 301, name: "MG" },
+    name: "MG",
+    atom_type: "MG",
+    position: point(0, 0, 0),
   }
 
-  `{"name": "site", "resolution": 1.8, `
-    + "\"atoms\": [{atoms.join(", ")}], \"bonds\": {json.encode(bonds)}}"
+  var model = Model { name: "site", resolution: 1.8, atoms: [ion], bonds: [] }
+  for index, position in waters {
+    residue = Residue { chain: "W", number: index + 1, name: "HOH" }
+    model.atoms.push(Atom { serial: index + 2, residue, name: "O", atom_type: "OW", position })
+    model.bonds.push((ion.serial, index + 2))
+  }
+
+  model
+}
+
+// No score or rank of these small models holds them back.
+fn site_criteria() -> Criteria {
+  sigmas = Limits { flag_at: 4, severe_at: 10, max_score: 1000, min_percentile: 0 }
+  overlaps = Limits { ..sigmas, flag_at: 0.4, severe_at: 0.9 }
+  var criteria = usual_criteria()
+  criteria.limits = PerKind { bonds: sigmas, angles: sigmas, clashes: overlaps }
+  criteria.comparison.min_peers = 2
+  criteria
 }
 
 // Each of `rows` is the fields of a row for OW-MG-OW, apart from its types.
-fn expect_site(waters: [[F64; 3]], rows: [Str], peers: [Peer], expected: CommandResult) {
+fn expect_site(waters: [Point], rows: [Str], peers: [Peer], expected: CommandResult) {
   angles = rows.map(fields => `{"types": ["OW", "MG", "OW"], ` + fields + "}")
   with_command(() => {
-    write_file("site.json", site_json(waters))
+    write_file("site.json", json.encode(site_model(waters)))
     write_file("tables.json", site_tables.replace("ROWS", angles.join(", ")))
     write_file("peers.json", json.encode(peers))
-    write_file("criteria.json", site_criteria)
+    write_file("criteria.json", json.encode(site_criteria()))
     expect run_command("site.json {options}") == expected
   })
 }
 
 // A site of two waters, whose one angle is a finding with this measurement.
-fn expect_angle(second_water: [F64; 3], rows: [Str], measurement: Str) {
+fn expect_angle(second_water: Point, rows: [Str], measurement: Str) {
   stdout = """
     site: release with explanations
 
@@ -92,7 +100,7 @@ test "a namesake is noted up to the edge of the window" with scenarios {
     (peer("site", 2.05, 0), "Left out: 1 earlier model with this model's name.\n"),
     (peer("site", 2.051, 0), ""),
   )
-  waters = [[2.07, 0.0, 0.0], [0.0, 2.07, 0.0], [0.0, 0.0, 2.07]]
+  waters = [point(2.07, 0, 0), point(0, 2.07, 0), point(0, 0, 2.07)]
   expect_site(
     waters,
     [each(square, square + `, "also": []`)],
@@ -133,7 +141,7 @@ test "each angle of a bent site is judged against its nearest ideal" with scenar
 
     """
   var waters = copy octahedron
-  waters[0] = [1.876, 0.875, 0.0]
+  waters[0] = point(1.876, 0.875, 0)
   worse = Peer {
     name: "p2",
     resolution: 1.9,
@@ -146,7 +154,7 @@ test "each angle of a bent site is judged against its nearest ideal" with scenar
 
 test "an ideal that's more degrees away can be fewer sigmas away" with scenarios {
   row = square + `, "also": [{"ideal": 180, "sigma": 10}]`
-  expect_angle([-1.331, 1.586, 0.0], [row], "130.004°, 4.999 σ from 180.000°")
+  expect_angle(point(-1.331, 1.586, 0), [row], "130.004°, 4.999 σ from 180.000°")
 }
 
 test "a tie goes to the smaller ideal, though the first row starts with the larger" with scenarios {
@@ -154,7 +162,7 @@ test "a tie goes to the smaller ideal, though the first row starts with the larg
     `"ideal": 180, "sigma": 5, "also": [{"ideal": 90, "sigma": 5}]`,
     `"ideal": 90, "sigma": 5, "also": [{"ideal": 180, "sigma": 5}]`,
   ]
-  expect_angle([-1.464, 1.464, 0.0], rows, "135.000°, 9.000 σ from 90.000°")
+  expect_angle(point(-1.464, 1.464, 0), rows, "135.000°, 9.000 σ from 90.000°")
 }
 
 test "a row that lacks another's further ideal disagrees with it" with scenarios {
