@@ -3,6 +3,7 @@
 import server/scenarios { CommandResult, read_file, run_command, write_file }
 
 const samples = embed "../sample/"
+const json_cases = embed "../test/json/"
 pub const options = "--tables tables.json --peers peers.json --criteria criteria.json"
 
 // The damaged helix has one finding of each kind.
@@ -27,6 +28,19 @@ pub fn change_file(name: Str, from: Str, to: Str) {
   text = read_file(name) else panic("it's a sample")
   expect text.contains(from)
   write_file(name, text.replace(from, to))
+}
+
+// The models in test/json/ are so small that any finding would put a score over the sample's limit.
+fn with_json_cases(scene: fn()) {
+  with_samples(() => {
+    for (name, contents) in json_cases { write_file(name, contents) }
+    write_file("peers.json", "[]")
+    for limit in [30, 40] {
+      change_file("criteria.json", "\"max_score\": {limit}", `"max_score": 1000`)
+    }
+
+    scene()
+  })
 }
 
 // How the command ends when it gives no verdict.
@@ -75,6 +89,80 @@ test "milder criteria release it with explanations" with scenarios {
     outcome = run_command("damaged.json {options}")
     expect outcome.exit_code == 3
       and outcome.stdout.starts_with("damaged: release with explanations\n")
+  })
+}
+
+test "an alternate clashes with an atom that only its rival is bonded to" with scenarios {
+  stdout = """
+    rivals: revise
+    - there's a severe finding among the clashes
+
+             checked  found   score
+    bonds          3      0    0.00
+    angles         1      0    0.00
+    clashes        4      1  250.00
+    Not ranked: 0 earlier models within 0.250 Å of 1.800 Å resolution, and it takes 5.
+
+    Spot 1: H/LIG100, H/LIG100A
+      severe clash H/LIG100/C2:B H/LIG100A/C3: 1.500 Å apart, overlapping by 1.900 Å
+
+    """
+  with_json_cases(() => {
+    write_file("tables.json", read_file("carbon_tables.json") else panic("it's a case"))
+    expect run_command("rivals.json {options}") == CommandResult { exit_code: 4, stdout }
+  })
+}
+
+test "only a donor and an acceptor get the allowance, and clash at the threshold" with scenarios {
+  stdout = """
+    contacts: release with explanations
+
+             checked  found   score
+    bonds          0      0    0.00
+    angles         0      0    0.00
+    clashes        6      2  333.34
+    Not ranked: 0 earlier models within 0.250 Å of 1.800 Å resolution, and it takes 5.
+
+    Spot 1: C/ALA1, C/SO4(301)
+      clash C/ALA1/O C/SO4(301)/O1: 2.300 Å apart, overlapping by 0.500 Å
+
+    Spot 2: B/ALA1, B/SO4(301)
+      clash B/ALA1/N B/SO4(301)/O1: 1.950 Å apart, overlapping by 0.400 Å
+
+    """
+  with_json_cases(() => {
+    expect run_command("contacts.json {options}") == CommandResult { exit_code: 3, stdout }
+  })
+}
+
+test "spots whose weights round alike are in the order of their first findings" with scenarios {
+  stdout = """
+    ties: release with explanations
+
+             checked  found    score
+    bonds          2      2  1000.00
+    angles         0      0     0.00
+    clashes        6      1   166.67
+    Not ranked: 0 earlier models within 0.250 Å of 1.800 Å resolution, and it takes 5.
+
+    Spot 1: A/ALA1
+      bond A/ALA1/C A/ALA1/O: 1.314 Å, 4.150 σ from 1.231 Å
+
+    Spot 2: B/ALA1
+      bond B/ALA1/CA B/ALA1/CB: 1.658 Å, 4.151 σ from 1.521 Å
+
+    Spot 3: W/HOH1, W/HOH2
+      clash W/HOH1/O W/HOH2/O: 1.785 Å apart, overlapping by 0.415 Å
+
+    """
+  with_json_cases(() => {
+    expect run_command("ties.json {options}") == CommandResult { exit_code: 3, stdout }
+  })
+}
+
+test "a bond that the tables don't cover gets no verdict" with scenarios {
+  with_json_cases(() => {
+    expect run_command("uncovered.json {options}") == refusal("the tables have no row for CH3E-O")
   })
 }
 

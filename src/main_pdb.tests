@@ -6,6 +6,9 @@ const pdb_options = "--residues residues.json {options}"
 
 const pdb_cases = embed "../test/pdb/"
 
+const overflow =
+  "a coordinate overflows its eight columns, or isn't a number from -100000 to 100000"
+
 // These have templates of their own, in place of the sample's.
 fn with_pdb_cases(scene: fn()) {
   with_samples(() => {
@@ -267,10 +270,13 @@ test "a link whose symmetry codes are out of their columns gets no verdict" with
   expect_linked("codes.pdb", refusal("codes.pdb: {message}"))
 }
 
-test "unknown residues, and a file that's cut short, get no verdict" with scenarios {
+test "a file with unknown residues, or with a faulty line, gets no verdict" with scenarios {
   (name, message) = each(
     ("unknown.pdb", "the templates have no residue SO4, no atom ALA/OXT"),
     ("cut.pdb", "line 6: an atom's line ends before column 54"),
+    ("ensemble.pdb", "line 5: there's a second MODEL, and only one can be judged"),
+    ("spilled.pdb", "line 3: an atom's ATOM or HETATM isn't the first word of its line"),
+    ("millions.pdb", "line 2: {overflow}"),
   )
   with_pdb_cases(() => {
     expect run_command("{name} {pdb_options}") == refusal("{name}: {message}")
@@ -280,10 +286,9 @@ test "unknown residues, and a file that's cut short, get no verdict" with scenar
 test "a coordinate that overflows its columns gets no verdict" with scenarios {
   coordinates =
     each("   0.000   0.000-1000.319", "   0.000-1000.319   0.000", "-1000.319   0.000   0.000")
-  message = "a coordinate overflows its eight columns, or isn't a number from -100000 to 100000"
   with_pdb_cases(() => {
     change_file("far.pdb", "   0.000   0.000-1000.319", coordinates)
-    expect run_command("far.pdb {pdb_options}") == refusal("far.pdb: line 3: {message}")
+    expect run_command("far.pdb {pdb_options}") == refusal("far.pdb: line 3: {overflow}")
   })
 }
 
@@ -300,6 +305,23 @@ test "a TER keeps two molecules apart, wherever its serial number starts" with s
     """
   with_pdb_cases(() => {
     expect run_command("ter.pdb {pdb_options}") == CommandResult { exit_code: 0, stdout }
+  })
+}
+
+test "a chain that's torn at a TER is released, and a LINK in mid-line is ignored" with scenarios {
+  stdout = """
+    torn: release
+
+             checked  found  score
+    bonds          1      0   0.00
+    angles         0      0   0.00
+    clashes        4      0   0.00
+    Not ranked: 0 earlier models within 0.250 Å of 1.800 Å resolution, and it takes 5.
+
+    """
+  with_pdb_cases(() => {
+    write_file("peers.json", "[]")
+    expect run_command("torn.pdb {pdb_options}") == CommandResult { exit_code: 0, stdout }
   })
 }
 
