@@ -4,7 +4,11 @@ import ./model { Alternate, Residue, Resolution }
 
 type Column = Int where 1 <= it <= 80
 
-const z_column: Column = 47  // where an atom's last coordinate starts
+// Where each of an atom's coordinates starts. They have eight columns each.
+const x_column: Column = 31
+const y_column: Column = 39
+const z_column: Column = 47
+const last_z_column: Column = 54
 
 pub data AtomName { residue: Residue, name: Text }
 
@@ -134,9 +138,9 @@ pub fn is_atom(line: [u8]) -> Bool {
 fn looks_like_atom(text: [u8]) -> Bool {
   text.size >= z_column
     and (text.starts_with("ATOM") or text.starts_with("HETATM"))
-    and decimal_in<FineLength>(columns(text, 31, 38)) is not none
-    and decimal_in<FineLength>(columns(text, 39, 46)) is not none
-    and decimal_in<FineLength>(columns(text, z_column, 54)) is not none
+    and coordinate_at(text, x_column) is not none
+    and coordinate_at(text, y_column) is not none
+    and coordinate_at(text, z_column) is not none
 }
 
 // Whether the line has an atom that wouldn't be read. A remark may quote one.
@@ -158,7 +162,7 @@ fn hides_an_atom(line: [u8]) -> Bool {
 }
 
 fn read_atom(line: [u8], line_number: Int, ter_count: Int) -> AtomRecord {
-  if line.size < 54 { fail Problem.cut_short }
+  if line.size < last_z_column { fail Problem.cut_short }
   if has_overflowed(line) { fail Problem.bad_coordinate }
   AtomRecord {
     line_number,
@@ -166,22 +170,23 @@ fn read_atom(line: [u8], line_number: Int, ter_count: Int) -> AtomRecord {
     id: read_atom_name(line, 13),
     alternate: read_alternate(line, 17),
     position: Point {
-      x: coordinate_in(columns(line, 31, 38)) else fail Problem.bad_coordinate,
-      y: coordinate_in(columns(line, 39, 46)) else fail Problem.bad_coordinate,
-      z: coordinate_in(columns(line, 47, 54)) else fail Problem.bad_coordinate,
+      x: read_coordinate(line, x_column),
+      y: read_coordinate(line, y_column),
+      z: read_coordinate(line, z_column),
     },
   }
 }
 
-// Whether the coordinates have been pushed past column 54. If z's point is in its place, what
-// follows z is an occupancy, such as 100.00.
+// Whether the coordinates have been pushed past their last column. If z's point is in its place,
+// what follows z is an occupancy, such as 100.00.
 fn has_overflowed(line: [u8]) -> Bool {
-  require line.size >= 54
+  (z_point, after_z) = (last_z_column - 3, last_z_column + 1)
+  z_runs_on =
+    columns(line, after_z, after_z) is ['0'..='9' | '.'] and columns(line, z_point, z_point) != "."
 
-  z_runs_on = columns(line, 55, 55) is ['0'..='9' | '.'] and columns(line, 51, 51) != "."
-
-  // A y in the millions can push z so far that only its padding is in column 55.
-  y_runs_on = line[38..48].all(byte => byte.is_digit())
+  // A y in the millions can push z so far that only its padding follows z's columns.
+  from_y = columns(line, y_column, y_column + 9)
+  y_runs_on = from_y.size == 10 and from_y.all(byte => byte.is_digit())
   z_runs_on or y_runs_on
 }
 
@@ -256,7 +261,15 @@ fn read_text(line: [u8], first: Column, last: Column) -> Text {
   columns(line, first, last).utf8() else fail Problem.not_utf8
 }
 
-fn coordinate_in(field: [u8]) -> Coordinate? { Coordinate.of(try decimal_in<FineLength>(field)) }
+fn read_coordinate(line: [u8], from: Column) -> Coordinate {
+  number = coordinate_at(line, from) else fail Problem.bad_coordinate
+  Coordinate.of(number) else fail Problem.bad_coordinate
+}
+
+// The number in a coordinate's columns, even if it's out of range.
+fn coordinate_at(line: [u8], from: Column) -> FineLength? {
+  decimal_in<FineLength>(columns(line, from, from + 7))
+}
 
 fn resolution_in(line: [u8]) -> Resolution? {
   rest = try line.strip_prefix("REMARK   2 RESOLUTION.")
