@@ -33,6 +33,8 @@ pub data Records {
   resolution: Resolution? = none,
 }
 
+type LineKind = atom | ssbond | link | ter | model | remark | ignored
+
 pub table Problem | message: Str {
   cut_short       | "an atom's line ends before column 54"
   bad_number      | "a residue number isn't a whole number"
@@ -84,33 +86,62 @@ pub fn Records.of(contents: [u8]) -> Records {
     every line in lines_of(contents) { loses_no_atom(line) }
   }
 
-  var records = Records {}, ter_count = 0, has_model = false
+  var reader = Reader {}
   for at, line in lines_of(contents) {
     line_number = at + 1
-    if hides_an_atom(line) { fail LineError { line_number, problem: :hidden_atom } }
-    if has_stray_atom(line) { fail LineError { line_number, problem: :stray_atom } }
-
-    name = columns(line, 1, 6)
-    if is_atom(line) {
-      atom = read_atom(line, line_number, ter_count) catch problem {
-        fail LineError { line_number, problem }
-      }
-
-      records.atoms.push(atom)
-    } else if name == "SSBOND" or name == "LINK" or (name == "LINKR" and not marks_a_gap(line)) {
-      link = read_link(line, line_number) catch problem { fail LineError { line_number, problem } }
-      records.links.push(link else continue)
-    } else if is_named(line, "TER") {
-      ter_count += 1
-    } else if name == "MODEL" {
-      if has_model { fail LineError { line_number, problem: :second_model } }
-      has_model = true
-    } else if records.resolution is none {
-      records.resolution = resolution_in(line)
-    }
+    reader.read_line(line, line_number) catch problem { fail LineError { line_number, problem } }
   }
 
-  records
+  reader.records
+}
+
+// What the lines so far have given.
+type Reader { records: Records = Records {}, ter_count: Int = 0, has_model: Bool = false }
+
+fn Reader.read_line(edit self, line: [u8], line_number: Int) {
+  kind = kind_of(line)
+  refuse_lost_atoms(line, kind)
+  match kind {
+    :atom => @records.atoms.push(read_atom(line, line_number, @ter_count))
+    :ssbond => if not joins_two_copies(line) { @records.links.push(read_ssbond(line, line_number)) }
+    :link => if not joins_two_copies(line) { @records.links.push(read_link(line, line_number)) }
+    :ter => @ter_count += 1
+    :model => {
+      if @has_model { fail Problem.second_model }
+      @has_model = true
+    }
+    :remark => if @records.resolution is none { @records.resolution = resolution_in(line) }
+    :ignored => {}
+  }
+}
+
+fn kind_of(line: [u8]) -> LineKind {
+  claim (result == :remark) == line.starts_with("REMARK")
+
+  match name_of(line) {
+    "ATOM" | "HETATM" => :atom
+    "SSBOND" => :ssbond
+    "LINK" => :link
+    "LINKR" => if marks_a_gap(line) { :ignored } else { :link }
+    "TER" => :ter
+    "MODEL" => :model
+    "REMARK" => :remark
+    else => :ignored
+  }
+}
+
+// A line's name is whatever is in its first six columns, so a short one may be indented. But a long
+// serial number spills into those columns after ATOM or TER, so where one of those starts the line,
+// only a letter after it makes another name.
+fn name_of(line: [u8]) -> [u8] {
+  if starts_with_word(line, "ATOM") { return "ATOM" }
+  if starts_with_word(line, "TER") { return "TER" }
+  columns(line, 1, 6)
+}
+
+fn starts_with_word(line: [u8], word: [u8]) -> Bool {
+  rest = line.strip_prefix(word) else return false
+  not (rest.size > 0 and rest[0].is_letter())
 }
 
 // Both ends are included, and columns past the end of the line are blank.
@@ -120,17 +151,10 @@ fn columns(line: [u8], first: Column, last: Column) -> [u8] {
   line[min(first - 1, line.size)..min(last, line.size)].trim_chars(" ")
 }
 
-// A long serial number spills into the columns after a short name, so only a letter there makes it
-// another name.
-fn is_named(line: [u8], name: [u8]) -> Bool {
-  rest = line.strip_prefix(name) else return columns(line, 1, 6) == name
-  not (rest.size > 0 and rest[0].is_letter())
-}
-
 pub fn is_atom(line: [u8]) -> Bool {
   claim if line.starts_with("ATOM ") or line.starts_with("HETATM") { result }
 
-  is_named(line, "ATOM") or line.starts_with("HETATM")
+  kind_of(line) == :atom
 }
 
 // Whether this is ATOM or HETATM with three numbers where, counting from that word, an atom has its
@@ -143,12 +167,20 @@ fn looks_like_atom(text: [u8]) -> Bool {
     and coordinate_at(text, z_column) is not none
 }
 
+fn refuse_lost_atoms(line: [u8], kind: LineKind) {
+  proved require kind == kind_of(line)
+
+  if hides_an_atom(line) { fail Problem.hidden_atom }
+  if has_stray_atom(line, kind) { fail Problem.stray_atom }
+}
+
 // Whether the line has an atom that wouldn't be read. A remark may quote one.
-fn has_stray_atom(line: [u8]) -> Bool {
+fn has_stray_atom(line: [u8], kind: LineKind) -> Bool {
+  proved require kind == kind_of(line)
   claim result == not loses_no_atom(line)
 
-  if line.starts_with("REMARK") { return false }
-  first_unread = if is_atom(line) { 1 } else { 0 }
+  if kind == :remark { return false }
+  first_unread = if kind == :atom { 1 } else { 0 }
   for from in first_unread..=line.size - z_column {
     if looks_like_atom(line[from..]) { return true }
   }
@@ -201,21 +233,16 @@ fn read_symmetry_code(field: [u8]) -> [u8] {
   field
 }
 
-// Returns none if it joins two copies of the model in its crystal.
-fn read_link(line: [u8], line_number: Int) -> Link? {
-  if read_symmetry_code(columns(line, 60, 65)) != read_symmetry_code(columns(line, 67, 72)) {
-    return none
-  }
+// Whether an SSBOND or a link is between two copies of the model in its crystal.
+fn joins_two_copies(line: [u8]) -> Bool {
+  read_symmetry_code(columns(line, 60, 65)) != read_symmetry_code(columns(line, 67, 72))
+}
 
-  if columns(line, 1, 6) == "SSBOND" {
-    return Link {
-      line_number,
-      is_ssbond: true,
-      first: read_sulfur(line, 12),
-      second: read_sulfur(line, 26),
-    }
-  }
+fn read_ssbond(line: [u8], line_number: Int) -> Link {
+  Link { line_number, is_ssbond: true, first: read_sulfur(line, 12), second: read_sulfur(line, 26) }
+}
 
+fn read_link(line: [u8], line_number: Int) -> Link {
   Link {
     line_number,
     is_ssbond: false,
