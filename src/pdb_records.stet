@@ -10,6 +10,8 @@ const y_column: Column = 39
 const z_column: Column = 47
 const last_z_column: Column = 54
 
+type CoordinateColumn = Column where it <= z_column
+
 pub data AtomName { residue: Residue, name: Text }
 
 // An ATOM or HETATM line.
@@ -288,13 +290,13 @@ fn read_text(line: [u8], first: Column, last: Column) -> Text {
   columns(line, first, last).utf8() else fail Problem.not_utf8
 }
 
-fn read_coordinate(line: [u8], from: Column) -> Coordinate {
+fn read_coordinate(line: [u8], from: CoordinateColumn) -> Coordinate {
   number = coordinate_at(line, from) else fail Problem.bad_coordinate
   Coordinate.of(number) else fail Problem.bad_coordinate
 }
 
 // The number in a coordinate's columns, even if it's out of range.
-fn coordinate_at(line: [u8], from: Column) -> FineLength? {
+fn coordinate_at(line: [u8], from: CoordinateColumn) -> FineLength? {
   decimal_in<FineLength>(columns(line, from, from + 7))
 }
 
