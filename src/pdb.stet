@@ -39,7 +39,7 @@ pub fn read_model(
   // Each ATOM or HETATM line is exactly one atom, and no other line is.
   claim if succeeds {
     every at, line in pdb_records.lines_of(contents) {
-      result.model.atoms.count(atom => atom.serial == at + 1) == Int(pdb_records.is_atom(line))
+      result.model.atoms.count(atom => atom.serial == at + 1) == Int(pdb_records.is_atom_line(line))
     }
   }
 

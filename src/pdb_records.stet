@@ -66,10 +66,10 @@ pub fn lines_of(contents: [u8]) -> List<[u8]> {
 pub spec fn are_the_atoms_of(atoms: [AtomRecord], lines: [List<u8>]) -> Bool {
   atoms.strictly_sorted((a, b) => a.line_number < b.line_number)
     and every atom in atoms {
-      1 <= atom.line_number <= lines.size and is_atom(lines[atom.line_number - 1])
+      1 <= atom.line_number <= lines.size and is_atom_line(lines[atom.line_number - 1])
     }
     and every at, line in lines {
-      if is_atom(line) {
+      if is_atom_line(line) {
         any atom in atoms { atom.line_number == at + 1 }
       }
     }
@@ -78,7 +78,7 @@ pub spec fn are_the_atoms_of(atoms: [AtomRecord], lines: [List<u8>]) -> Bool {
 // Outside a remark, whatever looks like an atom is the one atom of its line.
 spec fn loses_no_atom(line: [u8]) -> Bool {
   line.starts_with("REMARK") or every from in 0..line.size {
-    if looks_like_atom(line[from..]) { from == 0 and is_atom(line) }
+    if is_atom_word_with_coordinates(line[from..]) { from == 0 and is_atom_line(line) }
   }
 }
 
@@ -153,7 +153,7 @@ fn columns(line: [u8], first: Column, last: Column) -> [u8] {
   line[min(first - 1, line.size)..min(last, line.size)].trim_chars(" ")
 }
 
-pub fn is_atom(line: [u8]) -> Bool {
+pub fn is_atom_line(line: [u8]) -> Bool {
   claim if line.starts_with("ATOM ") or line.starts_with("HETATM") { result }
 
   kind_of(line) == :atom
@@ -161,7 +161,7 @@ pub fn is_atom(line: [u8]) -> Bool {
 
 // Whether this is ATOM or HETATM with three numbers where, counting from that word, an atom has its
 // coordinates. Prose that has the word doesn't pass.
-fn looks_like_atom(text: [u8]) -> Bool {
+fn is_atom_word_with_coordinates(text: [u8]) -> Bool {
   text.size >= z_column
     and (text.starts_with("ATOM") or text.starts_with("HETATM"))
     and coordinate_at(text, x_column) is not none
@@ -172,27 +172,28 @@ fn looks_like_atom(text: [u8]) -> Bool {
 fn refuse_lost_atoms(line: [u8], kind: LineKind) {
   proved require kind == kind_of(line)
 
-  if hides_an_atom(line) { fail Problem.hidden_atom }
-  if has_stray_atom(line, kind) { fail Problem.stray_atom }
+  if has_atom_line_after_cr(line) { fail Problem.hidden_atom }
+  if has_unread_coordinates(line, kind) { fail Problem.stray_atom }
 }
 
-// Whether the line has an atom that wouldn't be read. A remark may quote one.
-fn has_stray_atom(line: [u8], kind: LineKind) -> Bool {
+// Whether the line has an atom's word and coordinates that wouldn't be read. A remark may quote
+// them.
+fn has_unread_coordinates(line: [u8], kind: LineKind) -> Bool {
   proved require kind == kind_of(line)
   claim result == not loses_no_atom(line)
 
   if kind == :remark { return false }
   first_unread = if kind == :atom { 1 } else { 0 }
   for from in first_unread..=line.size - z_column {
-    if looks_like_atom(line[from..]) { return true }
+    if is_atom_word_with_coordinates(line[from..]) { return true }
   }
 
   false
 }
 
 // A file whose lines end in CR alone is one long line, and could be judged by its first atom.
-fn hides_an_atom(line: [u8]) -> Bool {
-  line.cut('\r').1 is some(rest) and rest.split('\r').any(part => is_atom(part))
+fn has_atom_line_after_cr(line: [u8]) -> Bool {
+  line.cut('\r').1 is some(rest) and rest.split('\r').any(part => is_atom_line(part))
 }
 
 fn read_atom(line: [u8], line_number: Int, ter_count: Int) -> AtomRecord {
