@@ -239,7 +239,7 @@ NOTES.md has the finer rules.
 
 ## What's proved, and what's only tested
 
-The claims are on `check`, and in src/harms.stet, src/explaining.stet, src/moving.stet and
+The claims are on `check`, and in src/no_bad_model_is_released.stet, src/explaining.stet, src/moving.stet and
 src/reordering.stet. They compare the report with the inputs themselves, by the definitions that
 src/rules.stet and src/answers.stet gather. Those about PDB files are on `read_model` and
 `Catalog.of`, and their definitions of bonds are in src/pdb_rules.stet.

@@ -11,7 +11,7 @@ import ./topology { Topology }
 pub type Pair = (Size, Size)
 
 // What a clash is in a topology. Claims compare the search with this, so it mustn't share the code
-// below. faults.stet proves that it's the same as `rules.is_clash` in the model.
+// below. findings_match_rules.stet proves that it's the same as `rules.is_clash` in the model.
 pub spec fn is_clash(
   topology: Topology,
   positions: [Point],

@@ -1,5 +1,5 @@
 // The library's entry point: `check` judges a model against an institute's release criteria.
-part explaining, faults, harms, moving, reordering
+part explaining, findings_match_rules, moving, no_bad_model_is_released, reordering
 
 import ./answers
 import ./bonding { Bonding }
