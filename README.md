@@ -74,9 +74,9 @@ given in two ways is one bond.
 
 - **A template's bonds** hold within each residue, however far apart the atoms are. A missing atom
   is no fault, and its bonds are left out.
-- **The chain.** A position is a chain, number and insertion code, and positions go in the order of
+- **The chain.** A slot is a chain, number and insertion code, and slots go in the order of
   their first lines. Each residue's tail is bonded to the head of each residue at its chain's next
-  position, unless TER comes between those first lines. A line that starts with TER is one, unless a
+  slot, unless TER comes between those first lines. A line that starts with TER is one, unless a
   letter from A to Z, in either case, comes straight after the word.
 - **A gap.** If the next number is neither the same nor one more, two such residues are bonded only
   if one of their bonds would measure 2.500 Å or less. Otherwise the report has a line like

@@ -111,7 +111,7 @@ test "a jump with no bond to measure is a gap, unless a template has no tail or 
     .is_empty()
 }
 
-test "TER ends every chain, but only between two positions' first lines" {
+test "TER ends every chain, but only between two slots' first lines" {
   (first, tail, head) = (atom(" O   HOH A   1"), atom(" C   ALA A   1"), atom(" N   ALA A   2"))
   ter = each("TER", "TER       2      ALA B   9", " TER")
   expect bonds_in([tail, ter, head]).is_empty()
@@ -120,7 +120,7 @@ test "TER ends every chain, but only between two positions' first lines" {
   expect gaps_in([tail, ter, atom(" N   ALA A   5", 9)]).is_empty()
 }
 
-test "positions go by their first lines, and gaps by those of the residues before them" {
+test "slots go by their first lines, and gaps by those of the residues before them" {
   lines = [
     atom(" CA  ALA A   7"),
     atom(" C   ALA B   1"),

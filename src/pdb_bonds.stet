@@ -3,8 +3,8 @@ import ./geometry { Distance }
 import ./model { Residue }
 import ./pdb_records { AtomName, AtomRecord, LineError, Link, LinkEnd, Records }
 import ./pdb_rules {
-  are_neighbors, are_together, chain_gives, gives_bond, is_gap, is_next, link_gives,
-  starts_position, template_gives,
+  are_neighbors, are_together, chain_gives, gives_bond, is_gap, is_next, link_gives, starts_slot,
+  template_gives,
 }
 import ./templates { Catalog, Template }
 
@@ -19,8 +19,8 @@ pub data Connections { bonds: List<Pair>, gaps: List<Gap> }
 // Where a file leaves a bond in doubt, its atoms are taken as bonded up to this distance.
 const longest_likely_bond: Distance = 2.5
 
-// A position in a chain. Alternates may put residues of several names at one.
-data Position { chain: Text, number: Int, insertion: Text }
+// Where a residue is in its chain. Alternates may put residues of several names in one slot.
+data Slot { chain: Text, number: Int, insertion: Text }
 
 // Each name's atoms, which are its alternates.
 type AtomIndex = Map<AtomName, List<Size>>
@@ -61,7 +61,7 @@ fn can_coexist(a: AtomRecord, b: AtomRecord) -> Bool {
 
 spec fn is_index_of(index: AtomIndex, atoms: [AtomRecord]) -> Bool {
   every id: AtomName, i: Size {
-    (index.get(id) is some(namesakes) and namesakes.has(i))
+    (index.get(id) is some(named_atoms) and named_atoms.has(i))
       == (i < atoms.size and atoms[i].id == id)
   }
 }
@@ -79,12 +79,12 @@ fn index_atoms(atoms: [AtomRecord]) -> AtomIndex {
   for at, atom in atoms {
     invariant is_index_of(index, atoms[..at])
 
-    edit namesakes = index.get_or_insert(atom.id, [])
-    if namesakes.any(earlier => can_coexist(atoms[earlier], atom)) {
+    edit named_atoms = index.get_or_insert(atom.id, [])
+    if named_atoms.any(earlier => can_coexist(atoms[earlier], atom)) {
       fail LineError { line_number: atom.line_number, problem: :repeated_atom }
     }
 
-    namesakes.push(at)
+    named_atoms.push(at)
   }
 
   index
@@ -253,7 +253,7 @@ fn connect_chains(
           and atoms[j].id.residue == after)
     }
 
-    prove is_broken == pdb_rules.are_apart(atoms, catalog, before, after)
+    prove is_broken == pdb_rules.is_long_jump(atoms, catalog, before, after)
     if is_broken { gaps.push(Gap { before, after }) } else { bonds.append(pairs) }
   }
 
@@ -274,80 +274,78 @@ fn is_long(atoms: [AtomRecord], pair: Pair) -> Bool {
   geometry.distance(atoms[pair.0].position, atoms[pair.1].position) > longest_likely_bond
 }
 
-fn position_of(residue: Residue) -> Position {
-  Position { chain: residue.chain, number: residue.number, insertion: residue.insertion }
+fn slot_of(residue: Residue) -> Slot {
+  Slot { chain: residue.chain, number: residue.number, insertion: residue.insertion }
 }
 
-// Pairs each residue with each at its chain's next position, in the order of `residues`.
+// Pairs each residue with each at its chain's next slot, in the order of `residues`.
 fn neighbors(atoms: [AtomRecord], residues: [Residue]) -> List<(Residue, Residue)> {
   proved require are_the_residues(residues, atoms)
   claim every before: Residue, after: Residue {
     result.has((before, after)) == are_neighbors(atoms, before, after)
   }
 
-  next = next_positions(atoms)
-  residues_at = residues.group_by(position_of)
+  next = next_slots(atoms)
+  residues_at = residues.group_by(slot_of)
   var pairs = List<(Residue, Residue)>()
   for at, before in residues {
     invariant every a: Residue, b: Residue {
       pairs.has((a, b))
-        == (residues[..at].has(a)
-          and residues.has(b)
-          and next.get(position_of(a)) == position_of(b))
+        == (residues[..at].has(a) and residues.has(b) and next.get(slot_of(a)) == slot_of(b))
     }
 
-    position = next.get(position_of(before)) else continue
-    pairs.append(residues_at[position].map(after => (before, after)))
+    slot = next.get(slot_of(before)) else continue
+    pairs.append(residues_at[slot].map(after => (before, after)))
   }
 
   pairs
 }
 
-// Whether `next` is right for the positions that start in the first `count` atoms.
-spec fn links_positions(next: Map<Position, Position>, atoms: [AtomRecord], count: Int) -> Bool {
+// Whether `next` is right for the slots that start in the first `count` atoms.
+spec fn links_slots(next: Map<Slot, Slot>, atoms: [AtomRecord], count: Int) -> Bool {
   every i in 0..atoms.size, j in 0..min(count, atoms.size) {
     if is_next(atoms, i, j) {
-      next.get(position_of(atoms[i].id.residue)) == position_of(atoms[j].id.residue)
+      next.get(slot_of(atoms[i].id.residue)) == slot_of(atoms[j].id.residue)
     }
   }
     and every from, to in next {
       any i in 0..atoms.size, j in 0..min(count, atoms.size) {
         is_next(atoms, i, j)
-          and position_of(atoms[i].id.residue) == from
-          and position_of(atoms[j].id.residue) == to
+          and slot_of(atoms[i].id.residue) == from
+          and slot_of(atoms[j].id.residue) == to
       }
     }
 }
 
-// A position has no next one if it's the last of its chain, or if TER comes between.
-fn next_positions(atoms: [AtomRecord]) -> Map<Position, Position> {
-  claim links_positions(result, atoms, atoms.size)
+// A slot has no next one if it's the last of its chain, or if TER comes between.
+fn next_slots(atoms: [AtomRecord]) -> Map<Slot, Slot> {
+  claim links_slots(result, atoms, atoms.size)
 
-  var seen = Set<Position>(), next = Map<Position, Position>()
-  var chain_ends = Map<Text, Size>()  // the first atom of each chain's latest position
+  var seen = Set<Slot>(), next = Map<Slot, Slot>()
+  var chain_ends = Map<Text, Size>()  // the first atom of each chain's latest slot
   for at, atom in atoms {
-    invariant links_positions(next, atoms, at)
-    invariant every position: Position {
-      seen.has(position) == any k in 0..at { position_of(atoms[k].id.residue) == position }
+    invariant links_slots(next, atoms, at)
+    invariant every slot: Slot {
+      seen.has(slot) == any k in 0..at { slot_of(atoms[k].id.residue) == slot }
     }
 
     invariant every chain, end in chain_ends {
-      end < at and starts_position(atoms, end) and atoms[end].id.residue.chain == chain
+      end < at and starts_slot(atoms, end) and atoms[end].id.residue.chain == chain
     }
 
     invariant every k in 0..at {
-      if starts_position(atoms, k) {
+      if starts_slot(atoms, k) {
         chain_ends.get(atoms[k].id.residue.chain) is some(end) and k <= end
       }
     }
 
-    position = position_of(atom.id.residue)
-    if not seen.add(position) { continue }
-    if chain_ends.get(position.chain) is some(end) and atoms[end].ter_count == atom.ter_count {
-      next[position_of(atoms[end].id.residue)] = position
+    slot = slot_of(atom.id.residue)
+    if not seen.add(slot) { continue }
+    if chain_ends.get(slot.chain) is some(end) and atoms[end].ter_count == atom.ter_count {
+      next[slot_of(atoms[end].id.residue)] = slot
     }
 
-    chain_ends[position.chain] = at
+    chain_ends[slot.chain] = at
   }
 
   next

@@ -63,14 +63,14 @@ pub spec fn is_named_by(end: LinkEnd, atom: AtomRecord) -> Bool {
 pub spec fn chain_gives(atoms: [AtomRecord], catalog: Catalog, i: Int, j: Int) -> Bool {
   are_tail_and_head(atoms, catalog, i, j)
     and are_neighbors(atoms, atoms[i].id.residue, atoms[j].id.residue)
-    and not are_apart(atoms, catalog, atoms[i].id.residue, atoms[j].id.residue)
+    and not is_long_jump(atoms, catalog, atoms[i].id.residue, atoms[j].id.residue)
 }
 
 pub spec fn is_gap(atoms: [AtomRecord], catalog: Catalog, before: Residue, after: Residue) -> Bool {
   are_neighbors(atoms, before, after)
     and catalog.template(before.name)?.tail is not none
     and catalog.template(after.name)?.head is not none
-    and are_apart(atoms, catalog, before, after)
+    and is_long_jump(atoms, catalog, before, after)
 }
 
 pub spec fn are_tail_and_head(atoms: [AtomRecord], catalog: Catalog, i: Int, j: Int) -> Bool {
@@ -80,7 +80,7 @@ pub spec fn are_tail_and_head(atoms: [AtomRecord], catalog: Catalog, i: Int, j: 
 }
 
 // The numbering jumps, and none of the two residues' bonds would measure 2.500 Å or less.
-pub spec fn are_apart(
+pub spec fn is_long_jump(
   atoms: [AtomRecord],
   catalog: Catalog,
   before: Residue,
@@ -95,35 +95,35 @@ pub spec fn are_apart(
   }
 }
 
-// Both residues are in the file, and `after` is at the next position of the chain.
+// Both residues are in the file, and `after` is at the next slot of the chain.
 pub spec fn are_neighbors(atoms: [AtomRecord], before: Residue, after: Residue) -> Bool {
   any atom in atoms { atom.id.residue == before }
     and any atom in atoms { atom.id.residue == after }
     and any i in 0..atoms.size, j in 0..atoms.size {
-      share_position(atoms[i].id.residue, before)
-        and share_position(atoms[j].id.residue, after)
+      share_slot(atoms[i].id.residue, before)
+        and share_slot(atoms[j].id.residue, after)
         and is_next(atoms, i, j)
     }
 }
 
-// Each atom is the first of its position. They're of one chain, with no other position of that
+// Each atom is the first of its slot. They're of one chain, with no other slot of that
 // chain and no TER between them.
 pub spec fn is_next(atoms: [AtomRecord], i: Int, j: Int) -> Bool {
   i < j
-    and starts_position(atoms, i)
-    and starts_position(atoms, j)
+    and starts_slot(atoms, i)
+    and starts_slot(atoms, j)
     and atoms[i].id.residue.chain == atoms[j].id.residue.chain
     and atoms[i].ter_count == atoms[j].ter_count
     and every k in i + 1..j {
-      not (starts_position(atoms, k) and atoms[k].id.residue.chain == atoms[i].id.residue.chain)
+      not (starts_slot(atoms, k) and atoms[k].id.residue.chain == atoms[i].id.residue.chain)
     }
 }
 
-pub spec fn starts_position(atoms: [AtomRecord], i: Int) -> Bool {
+pub spec fn starts_slot(atoms: [AtomRecord], i: Int) -> Bool {
   0 <= i < atoms.size
-    and every k in 0..i { not share_position(atoms[k].id.residue, atoms[i].id.residue) }
+    and every k in 0..i { not share_slot(atoms[k].id.residue, atoms[i].id.residue) }
 }
 
-pub spec fn share_position(a: Residue, b: Residue) -> Bool {
+pub spec fn share_slot(a: Residue, b: Residue) -> Bool {
   a.chain == b.chain and a.number == b.number and a.insertion == b.insertion
 }

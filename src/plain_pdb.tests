@@ -166,7 +166,7 @@ fn is_faulty(atoms: [Atom], entry: Entry) -> Bool {
   }
 }
 
-// The first line of the residue's position.
+// The first line of the residue's slot.
 fn first_line(atoms: [Atom], residue: Residue) -> Int {
   first = atoms.first_where(atom => Residue { ..atom.residue, name: residue.name } == residue)
   first?.serial else panic("the residue has an atom")

@@ -105,7 +105,7 @@ pub fn check(
   claim if succeeds { has_ordered_spots(result, criteria) }
 
   // Findings that involve the same residue are in the same spot.
-  claim if succeeds { spots.are_apart(result.spots, model.identities()) }
+  claim if succeeds { spots.share_no_residue(result.spots, model.identities()) }
 
   // Each explanation is with the spot that lists its residue, or else is unused.
   claim if succeeds {
@@ -220,7 +220,7 @@ fn assess(
   claim if succeeds { is_fair(result, criteria) }
   claim if succeeds { has_true_reasons(result, criteria) }
   claim if succeeds { has_ordered_spots(result, criteria) }
-  claim if succeeds { spots.are_apart(result.spots, topology.atoms) }
+  claim if succeeds { spots.share_no_residue(result.spots, topology.atoms) }
   claim if succeeds {
     answers.are_sorted_out(explanations, result.spots, result.unused_explanations)
   }

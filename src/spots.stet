@@ -51,7 +51,7 @@ pub spec fn are_linked(one: Finding, other: Finding, atoms: [Identity]) -> Bool 
 }
 
 // One region is never split between two spots.
-pub spec fn are_apart(spots: [Spot], atoms: [Identity]) -> Bool {
+pub spec fn share_no_residue(spots: [Spot], atoms: [Identity]) -> Bool {
   every i in 0..spots.size, j in 0..spots.size {
     i == j or not share_a_residue(spots[i].findings, spots[j].findings, atoms)
   }
@@ -100,7 +100,7 @@ pub fn find_spots(findings: [Finding], atoms: [Identity], limits: PerKind<Limits
   }
 
   claim are_in_order(result, limits)
-  claim are_apart(result, atoms)
+  claim share_no_residue(result, atoms)
 
   groups = group_by_label(findings, link_residues(findings, atoms))
   spots = groups.map(group => spot_of(group, atoms, limits))
@@ -112,7 +112,7 @@ pub fn find_spots(findings: [Finding], atoms: [Identity], limits: PerKind<Limits
     i == j or not share_a_residue(groups[i], groups[j], atoms)
   }
 
-  prove are_apart(spots, atoms)
+  prove share_no_residue(spots, atoms)
   ordered = by_importance(spots, limits)
   proof permutation_all_pairs(
     spots,
