@@ -3,12 +3,9 @@ import ./criteria { Contacts, Criteria }
 import ./finding { Finding, count_at, is_flagged }
 import ./geometry { Point, Quantity, distance }
 import ./grid { Grid, Reach }
-import ./model { are_rivals }
+import ./model { IndexPair, are_rivals }
 import ./tables { AtomType }
 import ./topology { Topology }
-
-// The indexes of two atoms, with the lower one first.
-pub type Pair = (Size, Size)
 
 // What a clash is in a topology. Claims compare the search with this, so it mustn't share the code
 // below. findings_match_rules.stet proves that it's the same as `rules.is_clash` in the model.
@@ -67,19 +64,24 @@ pub fn find_clashes(topology: Topology, positions: [Point], criteria: Criteria) 
     .map(pair => describe(topology, positions, criteria.contacts, pair))
 }
 
-pub fn clashing_pairs(topology: Topology, positions: [Point], criteria: Criteria) -> List<Pair> {
+// Each pair has its lower index first.
+pub fn clashing_pairs(
+  topology: Topology,
+  positions: [Point],
+  criteria: Criteria,
+) -> List<IndexPair> {
   require positions.size == topology.atoms.size
   claim never panics except ["deep recursion"]
-  claim every pair: Pair {
+  claim every pair: IndexPair {
     result.has(pair) == is_clash(topology, positions, criteria, pair.0, pair.1)
   }
 
   claim result.strictly_sorted((a, b) => a < b)
 
   grid = Grid.of(positions, longest_contact(topology.atom_types))
-  var pairs = List<Pair>()
+  var pairs = List<IndexPair>()
   for first, position in positions {
-    invariant every pair: Pair {
+    invariant every pair: IndexPair {
       pairs.has(pair)
         == (pair.0 < first and is_clash(topology, positions, criteria, pair.0, pair.1))
     }
@@ -102,7 +104,7 @@ fn longest_contact(atom_types: [AtomType]) -> Reach {
   largest.radius * 2
 }
 
-fn do_clash(topology: Topology, positions: [Point], criteria: Criteria, pair: Pair) -> Bool {
+fn do_clash(topology: Topology, positions: [Point], criteria: Criteria, pair: IndexPair) -> Bool {
   (first, second) = pair
   overlap = contact_distance(topology, criteria.contacts, pair)
     - distance(positions[first], positions[second])
@@ -114,14 +116,19 @@ fn do_clash(topology: Topology, positions: [Point], criteria: Criteria, pair: Pa
 }
 
 // How close two atoms can come before they overlap.
-fn contact_distance(topology: Topology, contacts: Contacts, pair: Pair) -> Quantity {
+fn contact_distance(topology: Topology, contacts: Contacts, pair: IndexPair) -> Quantity {
   first = topology.atom_types[pair.0]
   second = topology.atom_types[pair.1]
   radii = first.radius + second.radius
   if first.can_hydrogen_bond(second) { radii - contacts.hydrogen_bond_allowance } else { radii }
 }
 
-fn describe(topology: Topology, positions: [Point], contacts: Contacts, pair: Pair) -> Finding {
+fn describe(
+  topology: Topology,
+  positions: [Point],
+  contacts: Contacts,
+  pair: IndexPair,
+) -> Finding {
   measured = distance(positions[pair.0], positions[pair.1])
   expected = contact_distance(topology, contacts, pair)
   Finding {

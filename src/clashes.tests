@@ -2,7 +2,7 @@ import ./fixtures { carbon, model_of, on_x_axis, topology_of, usual_criteria }
 import ./geometry { Coordinate, FineLength }
 import ./model { Atom, Model }
 
-fn pairs_in(model: Model, criteria: Criteria = usual_criteria()) -> List<Pair> {
+fn pairs_in(model: Model, criteria: Criteria = usual_criteria()) -> List<IndexPair> {
   clashing_pairs(topology_of(model), model.positions(), criteria)
 }
 

@@ -26,6 +26,9 @@ pub data Atom {
 // The serial numbers of two atoms, in either order.
 pub type SerialPair = (Int, Int)
 
+// The indexes of two atoms.
+pub type IndexPair = (Size, Size)
+
 // With no atoms there would be nothing to find fault with, and an empty file would be released.
 pub data Model { name: Text, resolution: Resolution, atoms: List<Atom>, bonds: List<SerialPair> }
   where not atoms.is_empty(), "a model needs at least one atom"
@@ -71,10 +74,12 @@ pub spec fn is_present(atom: Identity, conformation: Str) -> Bool {
 }
 
 // Atoms of different alternate conformations are never there at the same time.
+pub fn can_coexist(a: Alternate, b: Alternate) -> Bool { a == "" or b == "" or a == b }
+
 pub fn Identity.coexists_with(self, other: Identity) -> Bool {
   claim result == not are_rivals(self, other)
 
-  @alternate == "" or other.alternate == "" or @alternate == other.alternate
+  can_coexist(@alternate, other.alternate)
 }
 
 // As in "A/ALA12", with any insertion code at the end. A number that could run into its neighbors

@@ -1,6 +1,6 @@
 // Works out which atoms of a PDB file are bonded. An atom is known by its index in the records.
 import ./geometry { Distance }
-import ./model { Residue }
+import ./model { IndexPair, Residue, can_coexist }
 import ./pdb_records { AtomName, AtomRecord, LineError, Link, LinkEnd, Records }
 import ./pdb_rules {
   are_neighbors, are_together, chain_gives, gives_bond, is_gap, is_next, link_gives, starts_slot,
@@ -8,13 +8,11 @@ import ./pdb_rules {
 }
 import ./templates { Catalog, Template }
 
-pub type Pair = (Size, Size)
-
 // Two residues that follow each other in a chain, and aren't bonded since the numbering jumps.
 pub data Gap { before: Residue, after: Residue }
 
 // A bond that's given in two ways is listed twice, which a model allows.
-pub data Connections { bonds: List<Pair>, gaps: List<Gap> }
+pub data Connections { bonds: List<IndexPair>, gaps: List<Gap> }
 
 // Where a file leaves a bond in doubt, its atoms are taken as bonded up to this distance.
 const longest_likely_bond: Distance = 2.5
@@ -55,10 +53,6 @@ fn template_of(residue: Residue, catalog: Catalog) -> read Template {
   catalog.template(residue.name) else panic("a residue with no template has been refused")
 }
 
-fn can_coexist(a: AtomRecord, b: AtomRecord) -> Bool {
-  a.alternate == "" or b.alternate == "" or a.alternate == b.alternate
-}
-
 spec fn is_index_of(index: AtomIndex, atoms: [AtomRecord]) -> Bool {
   every id: AtomName, i: Size {
     (index.get(id) is some(named_atoms) and named_atoms.has(i))
@@ -80,7 +74,7 @@ fn index_atoms(atoms: [AtomRecord]) -> AtomIndex {
     invariant is_index_of(index, atoms[..at])
 
     edit named_atoms = index.get_or_insert(atom.id, [])
-    if named_atoms.any(earlier => can_coexist(atoms[earlier], atom)) {
+    if named_atoms.any(earlier => can_coexist(atoms[earlier].alternate, atom.alternate)) {
       fail LineError { line_number: atom.line_number, problem: :repeated_atom }
     }
 
@@ -96,7 +90,7 @@ fn pairs_named(
   index: AtomIndex,
   first: AtomName,
   second: AtomName,
-) -> List<Pair> {
+) -> List<IndexPair> {
   proved require is_index_of(index, atoms)
   claim every i: Size, j: Size {
     result.has((i, j))
@@ -105,7 +99,7 @@ fn pairs_named(
 
   firsts = index.get(first) else return []
   seconds = index.get(second) else return []
-  var pairs = List<Pair>()
+  var pairs = List<IndexPair>()
   for at, i in firsts {
     for to, j in seconds {
       invariant every a: Size, b: Size {
@@ -113,7 +107,7 @@ fn pairs_named(
         pairs.has((a, b)) == (is_done and are_together(atoms, a, b))
       }
 
-      if i != j and can_coexist(atoms[i], atoms[j]) { pairs.push((i, j)) }
+      if i != j and can_coexist(atoms[i].alternate, atoms[j].alternate) { pairs.push((i, j)) }
     }
   }
 
@@ -125,11 +119,11 @@ fn template_bonds(
   index: AtomIndex,
   residues: [Residue],
   catalog: Catalog,
-) -> List<Pair> {
+) -> List<IndexPair> {
   proved require is_index_of(index, atoms), are_the_residues(residues, atoms)
   claim every i: Size, j: Size { result.has((i, j)) == template_gives(atoms, catalog, i, j) }
 
-  var bonds = List<Pair>()
+  var bonds = List<IndexPair>()
   for at, residue in residues {
     invariant every i: Size, j: Size {
       bonds.has((i, j))
@@ -160,7 +154,7 @@ fn template_bonds(
   bonds
 }
 
-fn link_bonds(atoms: [AtomRecord], index: AtomIndex, links: [Link]) -> List<Pair> {
+fn link_bonds(atoms: [AtomRecord], index: AtomIndex, links: [Link]) -> List<IndexPair> {
   proved require is_index_of(index, atoms)
   claim if succeeds {
     every i: Size, j: Size {
@@ -172,13 +166,13 @@ fn link_bonds(atoms: [AtomRecord], index: AtomIndex, links: [Link]) -> List<Pair
     every link in links { pdb_rules.gives_a_bond(atoms, link) }
   }
 
-  var bonds = List<Pair>()
+  var bonds = List<IndexPair>()
   for link in links { bonds.append(bonds_of_link(atoms, index, link)) }
 
   bonds
 }
 
-fn bonds_of_link(atoms: [AtomRecord], index: AtomIndex, link: Link) -> List<Pair> {
+fn bonds_of_link(atoms: [AtomRecord], index: AtomIndex, link: Link) -> List<IndexPair> {
   proved require is_index_of(index, atoms)
   claim if succeeds {
     every i: Size, j: Size { result.has((i, j)) == link_gives(atoms, link, i, j) }
@@ -219,7 +213,7 @@ fn connect_chains(
     result.gaps.has(gap) == is_gap(atoms, catalog, gap.before, gap.after)
   }
 
-  var bonds = List<Pair>(), gaps = List<Gap>()
+  var bonds = List<IndexPair>(), gaps = List<Gap>()
   steps = neighbors(atoms, residues)
   for at, (before, after) in steps {
     invariant every i: Size, j: Size {
@@ -260,7 +254,7 @@ fn connect_chains(
   Connections { bonds, gaps }
 }
 
-fn are_all_long(atoms: [AtomRecord], pairs: [Pair]) -> Bool {
+fn are_all_long(atoms: [AtomRecord], pairs: [IndexPair]) -> Bool {
   claim result == every i in 0..atoms.size, j in 0..atoms.size {
     if pairs.has((i, j)) {
       geometry.distance(atoms[i].position, atoms[j].position).units > 2500
@@ -270,7 +264,7 @@ fn are_all_long(atoms: [AtomRecord], pairs: [Pair]) -> Bool {
   pairs.all(pair => is_long(atoms, pair))
 }
 
-fn is_long(atoms: [AtomRecord], pair: Pair) -> Bool {
+fn is_long(atoms: [AtomRecord], pair: IndexPair) -> Bool {
   geometry.distance(atoms[pair.0].position, atoms[pair.1].position) > longest_likely_bond
 }
 

@@ -21,9 +21,7 @@ pub fn render(report: Report, model: Model, criteria: Criteria, gaps: [Gap] = []
   }
 
   for gap in gaps {
-    text.add(
-      "Gap in the chain: {printable(gap.before.label())} to {printable(gap.after.label())}.\n"
-    )
+    text.add("Gap in the chain: {gap.before.printed_label()} to {gap.after.printed_label()}.\n")
   }
 
   for explanation in report.unused_explanations {
