@@ -86,13 +86,14 @@ pub fn clashing_pairs(
         == (pair.0 < first and is_clash(topology, positions, criteria, pair.0, pair.1))
     }
 
+    invariant pairs.all_distinct(pair => pair)
+
     partners = grid.near(position)
       .filter(second => first < second and do_clash(topology, positions, criteria, (first, second)))
     pairs.append(partners.map(second => (first, second)))
   }
 
   pairs.sort()
-  pairs.dedup()
   pairs
 }
 

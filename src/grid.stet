@@ -14,8 +14,9 @@ pub type Grid {
   claim every i, point in @points {
     @cells.get(cell_of(point, @reach)) is some(members) and members.has(i)
   }
-  claim every _, members in @cells {
-    every i in members { i < @points.size }
+  claim every cell, members in @cells {
+    members.all_distinct(i => i)
+      and every i in members { i < @points.size and cell_of(@points[i], @reach) == cell }
   }
 
 // In a coordinate's units. The extra thousandth of an ångström covers the rounding of a distance.
@@ -35,8 +36,9 @@ pub fn Grid.of(points: [Point], reach: Reach) -> Grid {
       cells.get(cell_of(points[i], reach)) is some(members) and members.has(i)
     }
 
-    invariant every _, members in cells {
-      every i in members { i < points.size }
+    invariant every cell, members in cells {
+      members.all_distinct(i => i)
+        and every i in members { i < index and cell_of(points[i], reach) == cell }
     }
 
     cells.get_or_insert(cell_of(point, reach), []).push(index)
@@ -52,12 +54,18 @@ pub fn Grid.near(self, center: Point) -> List<Size> {
   }
 
   claim every i in result { i < @points.size }
+  claim result.all_distinct(i => i)
 
   cells = cells_around(cell_of(center, @reach))
   var found = List<Size>()
   for at, cell in cells {
     invariant every i, point in @points {
       if cells[..at].has(cell_of(point, @reach)) { found.has(i) }
+    }
+
+    invariant found.all_distinct(i => i)
+    invariant every i in found {
+      i < @points.size and cells[..at].has(cell_of(@points[i], @reach))
     }
 
     if @cells.get(cell) is some(members) { found.extend(members) }
@@ -80,6 +88,8 @@ fn cells_around(home: Cell) -> List<Cell> {
   claim every cell: Cell {
     if touch(home, cell) { result.has(cell) }
   }
+
+  claim result.all_distinct(cell => cell)
 
   var cells = List<Cell>()
   for x in home.0 - 1..home.0 + 2 {
