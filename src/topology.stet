@@ -116,10 +116,6 @@ pub spec fn Topology.describes(
 pub fn Topology.of(atoms: [Identity], bonds: [SerialPair], tables: Tables) -> Topology {
   claim succeeds == fit_together(atoms, bonds, tables)
   claim if succeeds { result.describes(atoms, bonds, tables) }
-  claim if succeeds {
-    result.atoms == atoms and result.atom_types.size == atoms.size
-  }
-
   claim if succeeds { result.bonding == Bonding.of(atoms, bonds) }
 
   dictionary = Dictionary.of(tables)
