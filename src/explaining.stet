@@ -52,3 +52,8 @@ pub proof fn no_unanswered_spot_is_released(
     }
   }
 }
+
+proof fn a_finding_needs_an_explanation(report: Report, explanations: [Explanation]) {
+  require is_released_once_answered(report), places_every_explanation(report, explanations)
+  claim if explanations.is_empty() and report.verdict == :release { report.findings().is_empty() }
+}

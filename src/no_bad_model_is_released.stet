@@ -83,6 +83,7 @@ pub proof fn no_bad_angle_is_released(
   }
 
   if check(model, tables, peers, criteria, explanations) returns report {
+    a_severe_finding_is_revised(report, criteria)
     prove is_angle(model.identities(), model.bonds, i, vertex, j)
     prove ideal_angles(model.identities(), tables, i, vertex, j) is some(ideals)
       and are_same_ideals(ideals, row.ideals())
@@ -215,8 +216,8 @@ proof fn findings_take_effect(
   gap: Int,
   scale: Int,
 ) {
-  require is_fair(report, criteria), scale > 0
-  require answers.are_sorted_out(explanations, report.spots, report.unused_explanations)
+  require is_revised_for_true_reasons(report, criteria), is_released_once_answered(report)
+  require places_every_explanation(report, explanations), scale > 0
   require if 1000 * gap >= criteria.limits.get(kind).flag_at.units * scale {
     count_at(report.findings(), kind, atoms) > 0
   }
@@ -226,4 +227,16 @@ proof fn findings_take_effect(
   }
 
   claim is_strict_enough(report.verdict, explanations, gap, scale, criteria.limits.get(kind))
+
+  a_severe_finding_is_revised(report, criteria)
+}
+
+proof fn a_severe_finding_is_revised(report: Report, criteria: Criteria) {
+  require is_revised_for_true_reasons(report, criteria)
+  claim every found in report.findings() {
+    if found.deviation >= criteria.limits.get(found.kind).severe_at { report.verdict == :revise }
+  } by {
+    prove report.objections.has(:severe_finding(found.kind))
+      == applies(:severe_finding(found.kind), report, criteria)
+  }
 }

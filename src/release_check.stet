@@ -42,12 +42,38 @@ pub fn check(
   criteria: Criteria,
   explanations: [Explanation] = [],
 ) -> Report {
+  // First, the rules of SPEC.md. Its other one is that moving the whole model never changes its
+  // verdict, which compares two calls, and is claimed in moving.stet.
+  //
+  // Each overlapping pair of atoms is counted exactly once, and no other pair is.
+  claim if succeeds {
+    rules.has_the_clashes(result.findings(), model, tables, criteria)
+  }
+
+  // Bonded atoms never count as a clash, whatever the criteria are.
+  claim if succeeds {
+    every i in 0..model.atoms.size, j in 0..model.atoms.size {
+      if bonding.is_listed(model.bonds, model.atoms[i].identity(), model.atoms[j].identity()) {
+        count_at(result.findings(), :clash, [i, j]) == 0
+      }
+    }
+  }
+
+  // No ranking is given when there are fewer comparable models than the minimum. With enough, the
+  // places and percentiles are true.
+  claim if succeeds {
+    comparable = ranking.comparable_peers(peers, model.name, model.resolution, criteria.comparison)
+    ranking.is_ranking(result.ranking, result.scores, comparable, criteria.comparison.min_peers)
+  }
+
+  // The rest follow the work, from the inputs to the verdict.
+  //
   // Acceptable inputs get a verdict. What's excepted can't really happen: a recursion that's at
   // most 4 deep running out of stack, an angle outside 0° to 180°, and a score of 92 trillion
   // findings.
+  claim succeeds == rules.are_acceptable(model, tables, peers)
   claim never panics except ["deep recursion", geometry.Triangle.angle, ranking.score]
   claim terminates
-  claim succeeds == rules.are_acceptable(model, tables, peers)
 
   // Each distorted bond and angle is reported exactly once, against its own row of the tables.
   claim if succeeds {
@@ -58,25 +84,10 @@ pub fn check(
     rules.has_the_angles(result.findings(), model, tables, criteria)
   }
 
-  // Each overlapping pair is reported exactly once, and no other pair is.
-  claim if succeeds {
-    rules.has_the_clashes(result.findings(), model, tables, criteria)
-  }
-
-  // Atoms that the model lists as bonded are never a clash, whatever the criteria are.
-  claim if succeeds {
-    every i in 0..model.atoms.size, j in 0..model.atoms.size {
-      if bonding.is_listed(model.bonds, model.atoms[i].identity(), model.atoms[j].identity()) {
-        count_at(result.findings(), :clash, [i, j]) == 0
-      }
-    }
-  }
-
-  // Too few comparable models give no ranking, and enough give true places and percentiles.
-  claim if succeeds {
-    comparable = ranking.comparable_peers(peers, model.name, model.resolution, criteria.comparison)
-    ranking.is_ranking(result.ranking, result.scores, comparable, criteria.comparison.min_peers)
-  }
+  // Each score is the findings per 1,000 of all that the model has.
+  claim if succeeds { counts_the_whole_model(result, model) }
+  claim if succeeds { counts_its_findings(result) }
+  claim if succeeds { has_true_scores(result) }
 
   // The report says so exactly when a peer is left out for its name alone.
   claim if succeeds {
@@ -84,36 +95,22 @@ pub fn check(
       == ranking.has_namesake(peers, model.name, model.resolution, criteria.comparison)
   }
 
-  // Each score is the findings per 1,000 of all that the model has.
-  claim if succeeds { has_true_scores(result) }
-  claim if succeeds {
-    result.checked.bonds == rules.bond_count(model)
-      and result.checked.angles == rules.angle_count(model)
-      and result.checked.clashes == model.atoms.size
-  }
-
-  claim if succeeds { is_fair(result, criteria) }
-
-  // With no explanations, a model is released exactly when nothing was found.
-  claim if succeeds and explanations.is_empty() {
-    (result.verdict == :release) == result.findings().is_empty()
-  }
-
-  // A model has to be revised exactly when there's a reason, and the report gives every true one.
-  claim if succeeds { has_true_reasons(result, criteria) }
-
+  // The spots are separate regions, in order, and each has the explanations that answer it.
   claim if succeeds { has_ordered_spots(result, criteria) }
-
-  // Findings that involve the same residue are in the same spot.
   claim if succeeds { spots.share_no_residue(result.spots, model.identities()) }
-
-  // Each explanation is with the spot that lists its residue, or else is unused.
-  claim if succeeds {
-    answers.are_sorted_out(explanations, result.spots, result.unused_explanations)
-  }
-
   claim if succeeds {
     every spot in result.spots { spots.lists_its_residues(spot, model.identities()) }
+  }
+
+  claim if succeeds { places_every_explanation(result, explanations) }
+
+  // A model is revised for a reason, or else released once every spot is answered. One with no
+  // findings is always released, and with no explanations only such a model is.
+  claim if succeeds { is_revised_for_true_reasons(result, criteria) }
+  claim if succeeds { is_released_once_answered(result) }
+  claim if succeeds { is_released_if_flawless(result) }
+  claim if succeeds and explanations.is_empty() {
+    (result.verdict == :release) == result.findings().is_empty()
   }
 
   topology = topology_of(model, tables)
@@ -125,6 +122,7 @@ pub fn check(
   proof bonds_are_all_counted(model, tables, topology)
   proof angles_are_all_counted(model, tables, topology)
   proof order_is_ignored(findings, report.findings(), model, tables, criteria)
+  proof a_finding_needs_an_explanation(report, explanations)
 
   prove every i in 0..model.atoms.size, j in 0..model.atoms.size {
     if bonding.is_listed(model.bonds, model.atoms[i].identity(), model.atoms[j].identity()) {
@@ -137,32 +135,48 @@ pub fn check(
   report
 }
 
+spec fn counts_the_whole_model(report: Report, model: Model) -> Bool {
+  report.checked.bonds == rules.bond_count(model)
+    and report.checked.angles == rules.angle_count(model)
+    and report.checked.clashes == model.atoms.size
+}
+
+spec fn counts_its_findings(report: Report) -> Bool {
+  every kind: Kind {
+    report.found.get(kind) == report.findings().count(found => found.kind == kind)
+  }
+}
+
 spec fn has_true_scores(report: Report) -> Bool {
   every kind: Kind {
     ranking.is_score(report.scores.get(kind), report.found.get(kind), report.checked.get(kind))
   }
 }
 
-// The counts match the spots. A model is released if nothing was found, and otherwise exactly when
-// there's no objection and every spot is answered. A severe finding always stops it.
-spec fn is_fair(report: Report, criteria: Criteria) -> Bool {
-  findings = report.findings()
-  every kind: Kind {
-    report.found.get(kind) == findings.count(found => found.kind == kind)
-  }
-    and (report.verdict == :release or not findings.is_empty())
-    and (report.verdict == :release)
-      == (report.objections.is_empty()
-        and every spot in report.spots { spot.explanations.size > 0 })
-    and every found in findings {
-      if found.deviation >= criteria.limits.get(found.kind).severe_at { report.verdict == :revise }
-    }
+// The most important spot comes first, and none is empty.
+spec fn has_ordered_spots(report: Report, criteria: Criteria) -> Bool {
+  spots.are_in_order(report.spots, criteria.limits)
+    and every spot in report.spots { spot.findings.size > 0 }
 }
 
-spec fn has_true_reasons(report: Report, criteria: Criteria) -> Bool {
+spec fn places_every_explanation(report: Report, explanations: [Explanation]) -> Bool {
+  answers.are_sorted_out(explanations, report.spots, report.unused_explanations)
+}
+
+// A model has to be revised exactly when there's a reason, and the report gives every true one.
+spec fn is_revised_for_true_reasons(report: Report, criteria: Criteria) -> Bool {
   (report.verdict == :revise) == (report.objections.size > 0) and every objection: Objection {
     report.objections.has(objection) == applies(objection, report, criteria)
   }
+}
+
+spec fn is_released_once_answered(report: Report) -> Bool {
+  (report.verdict == :release)
+    == (report.objections.is_empty() and every spot in report.spots { spot.explanations.size > 0 })
+}
+
+spec fn is_released_if_flawless(report: Report) -> Bool {
+  report.verdict == :release or not report.findings().is_empty()
 }
 
 spec fn applies(objection: Objection, report: Report, criteria: Criteria) -> Bool {
@@ -174,12 +188,6 @@ spec fn applies(objection: Objection, report: Report, criteria: Criteria) -> Boo
     :rank_too_low(kind) => report.ranking.ranks is some(ranks)
       and ranks.get(kind).percentile < criteria.limits.get(kind).min_percentile
   }
-}
-
-// The most important spot comes first, and none is empty.
-spec fn has_ordered_spots(report: Report, criteria: Criteria) -> Bool {
-  spots.are_in_order(report.spots, criteria.limits)
-    and every spot in report.spots { spot.findings.size > 0 }
 }
 
 fn topology_of(model: Model, tables: Tables) -> Topology {
@@ -199,6 +207,7 @@ fn find_all(topology: Topology, positions: [Point], criteria: Criteria) -> List<
     + clashes.find_clashes(topology, positions, criteria)
 }
 
+// The claims of `check` are proved from this body. Those here are just what that needs help with.
 fn assess(
   name: Str,
   resolution: Resolution,
@@ -215,36 +224,9 @@ fn assess(
   }
 
   claim never panics except [ranking.score]
-  claim fails == ranking.has_repeats(peers)
   claim if succeeds { is_permutation(result.findings(), findings) }
-  claim if succeeds { is_fair(result, criteria) }
-  claim if succeeds { has_true_reasons(result, criteria) }
-  claim if succeeds { has_ordered_spots(result, criteria) }
-  claim if succeeds { spots.share_no_residue(result.spots, topology.atoms) }
-  claim if succeeds {
-    answers.are_sorted_out(explanations, result.spots, result.unused_explanations)
-  }
-
-  claim if succeeds {
-    every spot in result.spots { spots.lists_its_residues(spot, topology.atoms) }
-  }
-
-  claim if succeeds { has_true_scores(result) }
-  claim if succeeds {
-    result.checked.bonds == topology.bonds.size
-      and result.checked.angles == topology.angles.size
-      and result.checked.clashes == topology.atoms.size
-  }
-
-  claim if succeeds {
-    comparable = ranking.comparable_peers(peers, name, resolution, criteria.comparison)
-    ranking.is_ranking(result.ranking, result.scores, comparable, criteria.comparison.min_peers)
-  }
-
-  claim if succeeds {
-    result.ranking.is_namesake_left_out
-      == ranking.has_namesake(peers, name, resolution, criteria.comparison)
-  }
+  claim if succeeds { counts_its_findings(result) }
+  claim if succeeds { is_released_if_flawless(result) }
 
   checked: PerKind<Size> = PerKind {
     bonds: topology.bonds.size,
