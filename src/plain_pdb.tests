@@ -1,10 +1,11 @@
 // A slow version of the rules for a PDB file's bonds and gaps, by the words in README.md. It calls
 // none of the library's code, and works on random entries that are then written out as a file.
 import random { Rng }
-import ./geometry { FineLength, Point }
+import ./geometry { FineLength, Point, Quantity }
 import ./model { Alternate, Atom, Model, Residue }
 import ./pdb { Reading }
 import ./pdb_bonds { Gap }
+import ./pdb_fixtures { atom_line, link_line, with_codes }
 import ./pdb_records { LineError }
 import ./templates { Template, TemplateAtom }
 
@@ -107,7 +108,7 @@ fn random_disulfides(seed: u64) -> List<Entry> {
   entries
 }
 
-fn atom_columns(atom: Atom) -> Text {
+fn id_of(atom: Atom) -> Text {
   Residue { chain, number, insertion, name } = atom.residue
   " {atom.name.pad_end(3)}{atom.alternate.pad_end(1)}{name} {chain.pad_end(1)}"
     + "{number}".pad_start(4)
@@ -121,11 +122,12 @@ fn ssbond_columns(residue: Residue) -> Text {
 
 fn line_of(entry: Entry) -> Text {
   match entry {
-    :atom(atom) => "HETATM    1 {atom_columns(atom)}   {F64(atom.position.x).to_fixed(3).pad_start(8)}   0.000   0.000"
+    :atom(atom) =>
+      atom_line(id_of(atom), Quantity.units(atom.position.x.units / 1_000_000), "HETATM")
     :ter => "TER"
-    :link(a, b) => "LINK        {atom_columns(a).pad_end(30)}{atom_columns(b)}"
+    :link(a, b) => link_line(id_of(a), id_of(b))
     :ssbond(a, b) => "SSBOND   1 {ssbond_columns(a)}   {ssbond_columns(b)}"
-    :skipped(a, b) => line_of(:link(a, b)) + "    2555"
+    :skipped(a, b) => with_codes(line_of(:link(a, b)), "  2555")
   }
 }
 
