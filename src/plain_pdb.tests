@@ -131,6 +131,18 @@ fn line_of(entry: Entry) -> Text {
   }
 }
 
+fn lines_of(entries: [Entry]) -> List<Text> { entries.map(line_of) }
+
+type Outcome = accepted(Reading) | refused(LineError)
+
+fn outcome_of(lines: [Text]) -> Outcome {
+  reading = pdb.read_model(lines.join("\n"), "model", all_templates(), 2) catch LineError(error) {
+    return :refused(error)
+  }
+
+  :accepted(reading)
+}
+
 fn atoms_of(entries: [Entry]) -> List<Atom> {
   entries.filter_map(entry => if entry is :atom(atom) { atom } else { none })
 }
@@ -256,18 +268,21 @@ fn plain_reading(entries: [Entry]) -> Plain {
 
 // Returns the rules that the file called on.
 fn expect_agreement(entries: [Entry]) -> List<Text> {
-  (atoms, contents) = (atoms_of(entries), entries.map(line_of).join("\n"))
-  is_sound = not entries.any(entry => is_faulty(atoms, entry))
-  reading = pdb.read_model(contents, "model", all_templates(), 2) catch LineError(error) {
-    expect is_faulty(atoms, entries[error.line_number - 1])
-    return [error.problem.name]
+  atoms = atoms_of(entries)
+  match outcome_of(lines_of(entries)) {
+    :refused(error) => {
+      expect is_faulty(atoms, entries[error.line_number - 1])
+      [error.problem.name]
+    }
+    :accepted(reading) => {
+      plain = plain_reading(entries)
+      expect not entries.any(entry => is_faulty(atoms, entry))
+      expect reading.model.atoms == atoms
+      expect Set.of(reading.model.bonds.map(((a, b)) => (min(a, b), max(a, b)))) == plain.bonds
+      expect reading.gaps == plain.gaps
+      plain.rules_used.keys()
+    }
   }
-
-  plain = plain_reading(entries)
-  expect is_sound and reading.model.atoms == atoms
-  expect Set.of(reading.model.bonds.map(((a, b)) => (min(a, b), max(a, b)))) == plain.bonds
-  expect reading.gaps == plain.gaps
-  plain.rules_used.keys()
 }
 
 test "a PDB file's atoms, bonds and gaps agree with the plain version" (seed: u64) {
@@ -296,34 +311,19 @@ test "turning and shifting a file keeps its bonds and gaps" (seed: u64, thousand
     Entry.atom(Atom { ..atom, position: Point { ..atom.position, x: shift - atom.position.x } })
   })
 
-  expect connections_of(moved) == connections_of(entries)
-}
-
-// None if the file is refused.
-fn connections_of(entries: [Entry]) -> (List<(Int, Int)>, List<Gap>)? {
-  reading = try reading_of(entries.map(line_of).join("\n"))
-  (reading.model.bonds, reading.gaps)
-}
-
-// The entries' file, with other text for one line.
-fn file_with(entries: [Entry], at: Size, line: Str) -> Text {
-  var lines = entries.map(line_of)
-  lines[at] = line
-  lines.join("\n")
-}
-
-fn read_text(contents: Str) -> Reading { pdb.read_model(contents, "model", all_templates(), 2) }
-
-// None if the file is refused.
-fn reading_of(contents: Str) -> Reading? {
-  read_text(contents) catch LineError(_) { return none }
+  match (outcome_of(lines_of(entries)), outcome_of(lines_of(moved))) {
+    (:accepted(before), :accepted(after)) => {
+      expect after.model.bonds == before.model.bonds and after.gaps == before.gaps
+    }
+    (before, after) => expect after == before
+  }
 }
 
 test "byte order marks at the starts of lines change nothing" (seed: u64, marks: u64) {
   var rng = random.new(marks)
-  lines = random_entries(seed).map(line_of)
+  lines = lines_of(random_entries(seed))
   marked = lines.map(line => pick(edit rng, ["", "\u{feff}"]) + line)
-  expect reading_of(marked.join("\n")) == reading_of(lines.join("\n"))
+  expect outcome_of(marked) == outcome_of(lines)
 }
 
 test "a file is refused if more than a byte order mark precedes an atom, outside a remark" (
@@ -335,21 +335,19 @@ test "a file is refused if more than a byte order mark precedes an atom, outside
   (atoms, other) = (atoms_of(entries), line_of(entries[rng.below(entries.size)]))
   atom = atoms[rng.below(atoms.size)]
   start = each(" ", "\t", "\r", "\u{feff}\u{feff}", " REMARK", "TER", "END", other)
-  line = start
+  var lines = lines_of(entries)
+  lines[atom.serial - 1] = start
     + each("", junk.replace("\n", ""))
     + line_of(:atom(atom)).replace("HETATM", each("HETATM", "ATOM  ", "ATOM10"))
 
-  expect read_text(file_with(entries, atom.serial - 1, line)) fails LineError {
-    line_number: atom.serial,
-    ..,
-  }
+  expect outcome_of(lines) is :refused(error) and error.line_number == atom.serial
 }
 
 test "LINKR reads as LINK, and one with no atom names as nothing" (seed: u64) {
-  lines = random_entries(seed).map(line_of)
+  lines = lines_of(random_entries(seed))
   marker = "LINKR            CYS A   3                     CYS A   9" + each("", "    gap")
   refined = lines.map(line => line.replace("LINK ", "LINKR")) + [marker]
-  expect reading_of(refined.join("\n")) == reading_of(lines.join("\n"))
+  expect outcome_of(refined) == outcome_of(lines)
 }
 
 // What may follow a link's column 57: two codes or other words, each after up to four spaces.
@@ -375,11 +373,11 @@ test "a link is bonded or refused, unless its codes name two copies of the model
   start = each(link, link.replace("LINK ", "LINKR"), ssbond).pad_end(57)
   for _ in 0..100 {
     line = (start + random_ending(edit rng)).pad_end(72)
-    contents = (sulfurs.map(atom => line_of(:atom(atom))) + [line]).join("\n")
+    outcome = outcome_of(sulfurs.map(atom => line_of(:atom(atom))) + [line])
     if copy_named(line[59..65]) is some(first) and copy_named(line[66..72]) is some(second) {
-      expect read_text(contents).model.bonds.has((1, 2)) == (first == second)
+      expect outcome is :accepted(reading) and reading.model.bonds.has((1, 2)) == (first == second)
     } else {
-      expect read_text(contents) fails LineError { line_number: 3, .. }
+      expect outcome is :refused(LineError { line_number: 3, .. })
     }
   }
 }
