@@ -7,12 +7,11 @@ To try another size, pass the number of copies.
 """
 import json
 import math
-import os
-import subprocess
 import sys
 from pathlib import Path
 
-SAMPLE = Path(__file__).resolve().parent.parent / "sample"
+from program import SAMPLE, check
+
 COPIES = int(sys.argv[1]) if len(sys.argv) > 1 else 5000
 
 
@@ -37,21 +36,15 @@ def tiled(helix):
     return {**helix, "atoms": atoms, "bonds": bonds}
 
 
-def check(*arguments, criteria=SAMPLE / "criteria.json"):
-    options = [f"--{name}={SAMPLE / name}.json" for name in ("tables", "peers")]
-    command = [os.environ["PROGRAM"], "large.json", *options, f"--criteria={criteria}", *arguments]
-    return subprocess.run(command, capture_output=True, encoding="utf-8", timeout=120)
-
-
 def check_explained(labels):
     explanations = [{"residue": label, "text": "The density is clear."} for label in labels]
     Path("explanations.json").write_text(json.dumps(explanations))
-    return check("--explanations=explanations.json", criteria="mild.json")
+    return check("large.json", explanations="explanations.json", criteria="mild.json")
 
 
 helix = json.loads((SAMPLE / "damaged.json").read_text())
 Path("large.json").write_text(json.dumps(tiled(helix)))
-run = check()
+run = check("large.json")
 assert run.returncode == 4, (run.returncode, run.stderr)
 
 rows = [line.split() for line in run.stdout.splitlines()]

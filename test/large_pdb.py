@@ -5,13 +5,12 @@ But for the gaps between the copies, its report has to be that of the same model
 bonds are the sample's own. To try another size, up to 49,600 copies, pass the number.
 """
 import json
-import os
 import string
-import subprocess
 import sys
 from pathlib import Path
 
-SAMPLE = Path(__file__).resolve().parent.parent / "sample"
+from program import SAMPLE, check
+
 COPIES = int(sys.argv[1]) if len(sys.argv) > 1 else 5000
 CHAINS = string.ascii_letters + string.digits
 
@@ -37,15 +36,9 @@ def line_of(atom):
     )
 
 
-def check(*arguments):
-    options = [f"--{name}={SAMPLE / name}.json" for name in ("tables", "peers", "criteria")]
-    command = [os.environ["PROGRAM"], *arguments, *options]
-    return subprocess.run(command, capture_output=True, encoding="utf-8", timeout=120)
-
-
 def check_pdb(atoms):
     Path("large.pdb").write_text("".join(map(line_of, atoms)))
-    return check("large.pdb", f"--residues={SAMPLE}/residues.json", "--resolution=1.8")
+    return check("large.pdb", residues=SAMPLE / "residues.json", resolution=1.8)
 
 
 helix = json.loads((SAMPLE / "damaged.json").read_text())

@@ -4,11 +4,9 @@
 Each row is repeated with its ideals in the opposite order, so they all have to be compared too.
 """
 import json
-import os
-import subprocess
 from pathlib import Path
 
-SAMPLE = Path(__file__).resolve().parent.parent / "sample"
+from program import SAMPLE, check
 
 tables = json.loads((SAMPLE / "tables.json").read_text())
 ideals = [{"ideal": thousandths / 1000, "sigma": 0.001} for thousandths in range(180_001)]
@@ -19,12 +17,6 @@ tables["angles"] = [
 ]
 Path("tables.json").write_text(json.dumps(tables))
 
-options = [f"--{name}={SAMPLE / name}.json" for name in ("peers", "criteria")]
-run = subprocess.run(
-    [os.environ["PROGRAM"], SAMPLE / "damaged.json", "--tables=tables.json", *options],
-    capture_output=True,
-    encoding="utf-8",
-    timeout=60,
-)
+run = check(SAMPLE / "damaged.json", tables="tables.json", timeout=60)
 assert run.returncode == 4, (run.returncode, run.stderr)
 assert ["angles", "67", "0"] in [line.split()[:3] for line in run.stdout.splitlines()], run.stdout
