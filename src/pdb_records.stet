@@ -154,7 +154,8 @@ fn columns(line: [u8], first: Column, last: Column) -> [u8] {
 }
 
 pub fn is_atom_line(line: [u8]) -> Bool {
-  claim if line.starts_with("ATOM ") or line.starts_with("HETATM") { result }
+  claim if line.starts_with("HETATM") { result }
+  claim if line.starts_with("ATOM") and not (line.size > 4 and line[4].is_letter()) { result }
 
   kind_of(line) == :atom
 }
