@@ -32,7 +32,7 @@
 - An alternate's letters and digits are ASCII, and case matters. An atom with none has `""`, or
   leaves the field out. A space, `.` or `?` is refused, as is any other name.
 - Residues are the same only if their chain, number, insertion code and name all are.
-- A bond that's listed twice is one bond.
+- A bond that's listed twice, or that a PDB file gives in two ways, is one bond.
 - A table's row holds in both directions, and may be repeated. Two rows for an angle agree if they
   have the same ideals with the same sigmas, in any order. The error for a missing row names it.
 - Only an angle's row may have `also`. Its ideals have the same ranges as the row's own, an empty
@@ -67,26 +67,31 @@
 
 ### PDB files
 
-- Columns count bytes, after one byte order mark is dropped. A line that's ignored may be in any
-  encoding, but an atom whose names aren't UTF-8 is refused, as it is in JSON.
+- Columns count bytes, after one byte order mark is dropped from the start of each line. A line
+  that's ignored may be in any encoding.
 - A line that starts with ATOM is an atom even if its serial number has spilled into columns 5 and
-  6, or it comes after END or ENDMDL. If a letter follows the word, the line is ignored, unless it
-  has three numbers in the coordinates' columns. Then it's refused, by rule 9.
-- A CR alone doesn't end a line, so a file that has an atom straight after one is refused, even in a
-  remark.
-- A number is a plain decimal. One that's blank, has an exponent or is out of range is bad, and so
-  is a residue number that isn't whole.
-- An atom with only digits in columns 39 to 48 is refused for its columns, by rule 15. That's how a y
-  of a million or more overflows, and it can leave column 55 blank.
+  6, or it comes after END or ENDMDL. One that starts with TER counts for every chain, whichever it
+  names. A letter from A to Z, in either case, straight after either word makes it another word.
+- An atom is malformed if its line ends before column 54, its names aren't UTF-8, or it has a bad
+  alternate or number. A number is a plain decimal, so one that's blank, has an exponent or is out
+  of range is bad, and so is a residue number that isn't whole.
+- By rule 15, an atom is refused if a coordinate overflows its columns. That means a digit or a point
+  in column 55, unless z's point is in column 51, so an occupancy of 100.00 may only follow a z of
+  three places. It also means only digits in columns 39 to 48, as a y of a million or more leaves.
+- By rule 9, an atom is misplaced if ATOM or HETATM has three numbers where, counting columns from
+  that word, the coordinates belong, and is past the line's first column or is ATOM with a letter
+  after it. A line that starts with REMARK may quote one. A CR alone doesn't end a line, so an atom
+  straight after one is refused, even in a remark.
+- An atom is repeated if it can be there with an earlier one of its residue and name.
 - The file's resolution is the first word after `REMARK   2 RESOLUTION.`, on the first such line
   where that's a valid one. `NOT APPLICABLE` is none.
 - A file name's leading dot doesn't start an extension.
-- A TER counts for every chain, whichever it names.
 - A jump in numbering with no bond to measure is a gap, as when the tail or the head is a missing
   atom, or they're in different alternates. If a template has no tail or no head, there's no gap.
 - SSBOND and LINK name a residue by its name too. An alternate in a LINK matches only that alternate,
   and not an atom that has none. A LINK whose atom names are blank is refused.
-- Nothing else is read from a line that's skipped for its symmetry codes, or from a LINKR that marks
-  a gap, which adds no gap to the report. A malformed code is refused even if the other is the same.
-- The error for what the templates lack names each residue name once, and each pair of a residue
+- A symmetry code, in columns 60 to 65 or 67 to 72, is bad unless it's blank or four to six digits,
+  even if the other is the same. Nothing else is read from a line that's skipped for its codes, or
+  from a LINKR that marks a gap, which adds no gap to the report.
+- One error names all that the templates lack: each residue name once, and each pair of a residue
   name and an atom name once. It doesn't list the atoms of a residue that has no template.
