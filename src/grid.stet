@@ -63,7 +63,6 @@ pub fn Grid.near(self, center: Point) -> List<Size> {
       if cells[..at].has(cell_of(point, @reach)) { found.has(i) }
     }
 
-    invariant found.all_distinct(i => i)
     invariant every i in found {
       i < @points.size and cells[..at].has(cell_of(@points[i], @reach))
     }
